@@ -1,0 +1,15 @@
+# Notes
+
+## Open questions
+- **What counts as a dietary request?** The spec doesn't say. Here it's one of four changes that the menu marks as dietary: no peanuts, no shellfish, gluten-free and vegetarian. It counts as one for a diner who copied it, too.
+- **Does "any item order" cover seats?** Here it covers both: the seats can be filled in any order, and so can the codes on a seat.
+- **Should the table's size last from one run to the next?** Here it doesn't, and nothing is saved.
+
+## Rules that must always hold
+1. **A copy is the order as it stood.** "The same as hers" gives me what she had at that moment, and whatever either of us says later changes only the speaker's order.
+2. **The order that I type things in never matters.**
+3. **I'm marked for exactly what I got wrong.** Dishes and changes are compared separately, so a wrong dish doesn't cost me the changes that I remembered.
+4. **A missed dietary request is always reported first.**
+5. **Every error comes with the remark behind it,** in the words that I heard.
+6. **The drill is fair.** What the diners say is enough to write a perfect ticket, and none of it is on the screen while I type.
+7. **The next table follows how I did.** It only grows after a perfect ticket, and always has 2 to 8 seats.
