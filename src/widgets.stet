@@ -1,0 +1,34 @@
+// Styles and parts that several screens share.
+import extra/term_ui as ui
+import extra/tui { Run, Style }
+import ./menu { Change, Dish, Item }
+
+pub const strong = Style { bold: true }
+pub const muted = Style { dim: true }
+pub const dietary = Style { color: :magenta, bold: true }
+
+fn code_style(item: Item) -> Style {
+  if item is :change(change) and change.is_dietary { dietary } else { strong }
+}
+
+pub fn menu_card() {
+  ui.panel("Menu", padding: (1, 0), () => ui.row(() => {
+    menu_column("Dishes", Dish.all.map(dish => Item.dish(dish)))
+    menu_column("Dietary requests", changes(is_dietary: true))
+    menu_column("Other changes", changes(is_dietary: false))
+  }))
+}
+
+fn changes(is_dietary: Bool) -> List<Item> {
+  Change.all.filter(change => change.is_dietary == is_dietary).map(change => Item.change(change))
+}
+
+fn menu_column(title: Str, items: [Item]) {
+  ui.column(width: :fill, () => {
+    ui.label(title, style: muted)
+    for item in items {
+      code = Run { text: item.code(), style: code_style(item) }
+      ui.styled_text([code, Run { text: " {item.label()}" }], wraps: false)
+    }
+  })
+}
