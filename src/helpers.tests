@@ -1,0 +1,38 @@
+// Short ways to write talks, for the tests.
+import ./menu { Change, Dish }
+import ./talk { Remark, Request, Talk, Tweak }
+
+pub fn orders(dish: Dish, changes: [Change] = []) -> Request { :order(dish, Set.of(changes)) }
+
+pub fn talk_of(seats: Size, remarks: [(Size, Request)]) -> Talk {
+  var heard = Talk.new(seats)
+  for (seat, request) in remarks { heard.hear(Remark { seat, request }) }
+  heard
+}
+
+// With only three seats, generated remarks often concern the same diners.
+pub type SmallSeat = Int where 0 <= it < 3
+
+pub type AnyRequest =
+  | order(Dish, List<Change>)
+  | same_as(SmallSeat, Tweak?)
+  | amend(Tweak)
+  | switch_to(Dish)
+  | cancel
+
+pub fn any_talk(remarks: [(SmallSeat, AnyRequest)]) -> Talk {
+  var heard = Talk.new(3)
+  for (seat, generated) in remarks {
+    request: Request = match generated {
+      :order(dish, changes) => orders(dish, changes)
+      :same_as(source, tweak) => :same_as(source, tweak)
+      :amend(tweak) => :amend(tweak)
+      :switch_to(dish) => :switch_to(dish)
+      :cancel => :cancel
+    }
+
+    heard.hear(Remark { seat, request })
+  }
+
+  heard
+}

@@ -1,0 +1,86 @@
+// What the diners ask for, and what each of them has on order as a result.
+import ./menu { Change, Dish, Order }
+
+// Seats count from 0 here, and from 1 on the screen.
+pub type Seat = Size
+
+pub type Tweak = add(Change) | drop(Change)
+
+pub type Request =
+  // "The udon, with extra egg." It replaces whatever the speaker had.
+  | order(Dish, Set<Change>)
+  // "The same as hers, but without peanuts." So does this.
+  | same_as(Seat, Tweak?)
+  // "Make mine with extra chili."
+  | amend(Tweak)
+  // "Make mine the soba, and keep my changes."
+  | switch_to(Dish)
+  | cancel
+
+pub data Remark { seat: Seat, request: Request }
+
+pub type Talk {
+  pub readonly remarks: List<Remark>,
+  // By seat, as they stand after the last remark.
+  pub readonly orders: List<Order>,
+}
+
+pub fn Talk.new(seats: Size) -> Talk {
+  claim result.remarks.is_empty() and result.orders.size == seats
+  claim every order in result.orders { order.dish is none and order.changes.is_empty() }
+
+  Talk { remarks: [], orders: List.filled(seats, Order {}) }
+}
+
+// Whether `after` is `before` with this tweak, and with no other difference.
+spec fn is_tweaked(before: Order, tweak: Tweak?, after: Order) -> Bool {
+  after.dish == before.dish and every change: Change {
+    after.changes.has(change) == match tweak {
+      some(:add(added)) => change == added or before.changes.has(change)
+      some(:drop(dropped)) => change != dropped and before.changes.has(change)
+      none => before.changes.has(change)
+    }
+  }
+}
+
+pub fn Talk.hear(edit self, remark: Remark) {
+  require remark.seat < @orders.size
+  require if remark.request is :same_as(source, _) { source < @orders.size }
+
+  claim @remarks == old @remarks + [remark] and @orders.size == (old @orders).size
+
+  // Nobody's order changes because of what somebody else says.
+  claim every seat in 0..@orders.size {
+    seat == remark.seat or @orders[seat] == (old @orders)[seat]
+  }
+
+  // The speaker gets what they asked for. A copy is of the order as it stood at this moment.
+  spec before = (old @orders)[remark.seat]
+  claim match remark.request {
+    :order(dish, changes) => @orders[remark.seat] == Order { dish, changes }
+    :same_as(source, tweak) => is_tweaked((old @orders)[source], tweak, @orders[remark.seat])
+    :amend(tweak) => is_tweaked(before, tweak, @orders[remark.seat])
+    :switch_to(dish) => @orders[remark.seat] == Order { dish, changes: before.changes }
+    :cancel => @orders[remark.seat].dish is none and @orders[remark.seat].changes.is_empty()
+  }
+
+  match remark.request {
+    :order(dish, changes) => @orders[remark.seat] = Order { dish, changes }
+    :same_as(source, tweak) => {
+      @orders[remark.seat] = copy @orders[source]
+      if tweak is some(difference) { apply(difference, edit @orders[remark.seat]) }
+    }
+    :amend(tweak) => apply(tweak, edit @orders[remark.seat])
+    :switch_to(dish) => @orders[remark.seat].dish = dish
+    :cancel => @orders[remark.seat] = Order {}
+  }
+
+  @remarks.push(remark)
+}
+
+fn apply(tweak: Tweak, edit order: Order) {
+  match tweak {
+    :add(change) => _ = order.changes.add(change)
+    :drop(change) => _ = order.changes.swap_remove(change)
+  }
+}
