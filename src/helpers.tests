@@ -1,6 +1,9 @@
-// Short ways to write talks, for the tests.
-import ./menu { Change, Dish }
+// Short ways to write talks and tickets, for the tests.
+import ./menu { Change, Dish, Order }
 import ./talk { Remark, Request, Talk, Tweak }
+import ./ticket
+
+pub fn ticket_of(lines: [Str]) -> List<Order> { lines.map(line => ticket.read_line(line)) }
 
 pub fn orders(dish: Dish, changes: [Change] = []) -> Request { :order(dish, Set.of(changes)) }
 
