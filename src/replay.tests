@@ -1,0 +1,74 @@
+import ./helpers { AnyRequest, SmallSeat, any_talk, orders, talk_of }
+import ./menu { Order }
+import ./talk { Talk }
+
+fn sample() -> List<Remark> {
+  talk_of(4, [
+    (0, orders(:ramen, [:extra_egg])),    // 0
+    (0, :amend(:add(:no_garlic))),        // 1
+    (1, :same_as(0, :add(:no_peanuts))),  // 2
+    (2, :same_as(1, none)),               // 3
+    (0, :switch_to(:pho)),                // 4
+    (1, :amend(:drop(:extra_egg))),       // 5
+    (3, orders(:udon)),                   // 6
+    (3, :cancel),                         // 7
+  ]).remarks
+}
+
+fn behind(seat: Seat, fault: Fault) -> List<Size> { trail(sample(), Mistake { seat, fault }) }
+
+test "a diner's own remark is replayed by itself" {
+  expect behind(0, :missed(:extra_egg)) == [0]
+  expect behind(0, :missed(:no_garlic)) == [1]
+  expect behind(0, :wrong_dish) == [4]
+  expect behind(1, :missed(:no_peanuts)) == [2]
+  expect behind(1, :unwanted(:extra_egg)) == [5]
+  expect behind(3, :wrong_dish) == [7]
+}
+
+test "a copy is followed back to what was said before it" {
+  expect behind(1, :wrong_dish) == [0, 2]
+  expect behind(2, :missed(:no_peanuts)) == [2, 3]
+  expect behind(2, :missed(:no_garlic)) == [1, 2, 3]
+  expect behind(2, :missed(:extra_egg)) == [0, 2, 3]
+}
+
+test "a change that nobody asked for replays the order without it" {
+  expect behind(0, :unwanted(:vegetarian)) == [0]
+}
+
+fn confused_with(seat: Seat, fault: Fault, typed_dish: Dish? = none) -> Size? {
+  mix_up(sample(), Mistake { seat, fault }, typed_dish)
+}
+
+test "a change that was wrongly carried across a copy is found, in either direction" {
+  expect confused_with(1, :wrong_dish, :pho) == 4
+  expect confused_with(2, :missed(:extra_egg)) == 5
+  expect confused_with(0, :missed(:extra_egg)) == 5
+  expect confused_with(0, :unwanted(:no_peanuts)) == 2
+}
+
+test "other mistakes aren't blamed on a copy" {
+  expect confused_with(1, :wrong_dish, :soba) is none
+  expect confused_with(1, :wrong_dish, :udon) is none
+  expect confused_with(0, :wrong_dish) is none
+}
+
+fn agree_on(fault: Fault, a: Order, b: Order) -> Bool {
+  match fault {
+    :wrong_dish => a.dish == b.dish
+    :missed(change) | :unwanted(change) => a.changes.has(change) == b.changes.has(change)
+  }
+}
+
+test "the replayed remarks alone give the right answer" (
+  remarks: List<(SmallSeat, AnyRequest)>,
+  seat: SmallSeat,
+  fault: Fault,
+) {
+  whole = any_talk(remarks)
+  found = trail(whole.remarks, Mistake { seat, fault })
+  var replayed = Talk.new(3)
+  for at in found { replayed.hear(whole.remarks[at]) }
+  expect found.is_sorted() and agree_on(fault, replayed.orders[seat], whole.orders[seat])
+}
