@@ -17,6 +17,15 @@ pub type Request =
   | switch_to(Dish)
   | cancel
 
+// Returns the dietary change that the request asks for in so many words.
+pub fn Request.dietary_need(self) -> Change? {
+  match self {
+    :order(_, changes) => changes.keys().first_where(change => change.is_dietary)
+    :same_as(_, some(:add(change))) | :amend(:add(change)) if change.is_dietary => change
+    else => none
+  }
+}
+
 pub data Remark { seat: Seat, request: Request }
 
 pub type Talk {

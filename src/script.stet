@@ -1,0 +1,125 @@
+// Invents what a table asks for.
+import random { Rng }
+import ./difficulty { TableSize }
+import ./menu { Change, Dish, Order }
+import ./talk { Remark, Request, Seat, Talk, Tweak }
+
+// A diner doesn't add to an order that has this many changes, except for their own dietary need.
+const enough_changes = 3
+
+type Turn = first_order(Seat) | second_thought
+
+type Writer {
+  rng: Rng,
+  talk: Talk,
+  // The dietary change that each seat has asked for in their own words. They never give it up.
+  needs: Map<Seat, Change> = Map(),
+}
+
+// Everyone orders, in no particular order, and some change their minds. There's always a copy, and
+// a change of mind after it by one of the two diners.
+pub fn invent(size: TableSize, seed: u64) -> Talk {
+  var writer = Writer { rng: random.new(seed), talk: Talk.new(size) }
+  sure_to_copy = writer.rng.between(1, size - 1)
+  var ordered = List<Seat>()
+  for turn in writer.plan_turns(size) {
+    match turn {
+      :first_order(seat) => {
+        copies = ordered.size == sure_to_copy or writer.rng.chance(0.3)
+        writer.say(seat, if copies { writer.copied_order(seat) } else { writer.new_order(seat) })
+        ordered.push(seat)
+      }
+      :second_thought => writer.think_again(writer.pick(ordered))
+    }
+  }
+
+  writer.think_again(writer.pick(seats_in_copies(writer.talk)))
+  writer.talk
+}
+
+// Second thoughts can come before the last diner has ordered, so that some copies are of orders
+// that have already changed.
+fn Writer.plan_turns(edit self, size: TableSize) -> List<Turn> {
+  var turns = List.filled_by(size, seat => Turn.first_order(seat))
+  @rng.shuffle(edit turns)
+  for _ in 0..size / 2 { turns.insert(@rng.between(2, turns.size), :second_thought) }
+  turns
+}
+
+fn seats_in_copies(heard: Talk) -> List<Seat> {
+  var seats = List<Seat>()
+  for remark in heard.remarks {
+    if remark.request is :same_as(source, _) { seats.extend([remark.seat, source]) }
+  }
+
+  seats
+}
+
+fn Writer.say(edit self, seat: Seat, request: Request) {
+  if request.dietary_need() is some(need) { @needs[seat] = need }
+  @talk.hear(Remark { seat, request })
+}
+
+fn Writer.think_again(edit self, seat: Seat) {
+  order = copy @talk.orders[seat]
+  is_only_order = @talk.orders.count(other => other.dish is not none) == 1
+  request: Request = match @rng.below(100) {
+    _ if order.dish is none => @new_order(seat)
+    0..=14 if not is_only_order => :cancel
+    15..=29 => @copied_order(seat)
+    30..=54 => :switch_to(@other_dish(seat))
+    else => :amend(@tweak(seat, order))
+  }
+
+  @say(seat, request)
+}
+
+fn Writer.new_order(edit self, seat: Seat) -> Request {
+  var changes = Set<Change>()
+  if @needs.get(seat) is some(need) {
+    _ = changes.add(need)
+  } else if @rng.chance(0.3) {
+    _ = changes.add(@pick(Change.all.filter(change => change.is_dietary)))
+  }
+
+  if @rng.chance(0.55) {
+    _ = changes.add(@pick(Change.all.filter(change => not change.is_dietary)))
+  }
+
+  :order(@other_dish(seat), changes)
+}
+
+// If nobody else has anything different to copy, the diner orders from the menu.
+fn Writer.copied_order(edit self, seat: Seat) -> Request {
+  sources = List.filled_by(@talk.orders.size, other => other).filter(other => {
+    @talk.orders[other].dish is not none and @talk.orders[other].dish != @talk.orders[seat].dish
+  })
+
+  source = @rng.choice(sources) else return @new_order(seat)
+  original = copy @talk.orders[source]
+  if @needs.get(seat) is some(need) and not original.changes.has(need) {
+    return :same_as(source, :add(need))
+  }
+
+  :same_as(source, if @rng.chance(0.65) { some(@tweak(seat, original)) } else { none })
+}
+
+// Returns a tweak that makes a difference to this order.
+fn Writer.tweak(edit self, seat: Seat, order: Order) -> Tweak {
+  need: Change? = @needs.get(seat)
+  droppable = order.changes.keys().filter(change => some(change) != need)
+  is_full = order.changes.size >= enough_changes
+  if not droppable.is_empty() and (is_full or @rng.chance(0.35)) { return :drop(@pick(droppable)) }
+
+  :add(@pick(Change.all.filter(change => {
+    not order.changes.has(change) and (need is none or not change.is_dietary)
+  })))
+}
+
+fn Writer.other_dish(edit self, seat: Seat) -> Dish {
+  @pick(Dish.all.filter(dish => some(dish) != @talk.orders[seat].dish))
+}
+
+fn Writer.pick<T: Copy>(edit self, choices: [T]) -> T {
+  @rng.choice(choices) else panic("every caller has something to choose from")
+}

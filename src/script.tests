@@ -1,0 +1,57 @@
+test "every remark makes sense when it's said" (size: TableSize, seed: u64) {
+  var so_far = Talk.new(size)
+  for remark in invent(size, seed).remarks {
+    before = copy so_far.orders
+    so_far.hear(remark)
+    expect so_far.orders != before
+    expect so_far.orders.any(order => order.dish is not none)
+    expect so_far.orders[remark.seat].changes.size <= 4
+    match remark.request {
+      :order(_, _) => {}
+      :same_as(source, tweak) => {
+        expect source != remark.seat and before[source].dish is not none
+        expect (tweak is none) == (so_far.orders[remark.seat] == before[source])
+      }
+      :amend(_) | :switch_to(_) | :cancel => expect before[remark.seat].dish is not none
+    }
+  }
+}
+
+test "everyone orders, and the talk grows with the table" (size: TableSize, seed: u64) {
+  remarks = invent(size, seed).remarks
+  for seat in 0..size { expect remarks.any(remark => remark.seat == seat) }
+  expect remarks.size == size + size / 2 + 1
+}
+
+test "every table has a change of mind after a copy" (size: TableSize, seed: u64) {
+  var earlier = copy invent(size, seed).remarks
+  last = earlier.pop() else panic("nobody spoke")
+  expect earlier.any(remark => {
+    remark.request is :same_as(source, _) and (last.seat == source or last.seat == remark.seat)
+  })
+}
+
+test "nobody ends up with food that they said they can't eat" {
+  for seed in 0..500 {
+    heard = invent(8, u64(seed))
+    for remark in heard.remarks {
+      need = remark.request.dietary_need() else continue
+      order = heard.orders[remark.seat]
+      expect order == Order {} or order.changes.has(need)
+    }
+  }
+}
+
+test "even the smallest tables make every kind of request" {
+  requests = List
+    .filled_by(100, seed => invent(2, u64(seed)).remarks)
+    .flat_map(remarks => { remarks.map(remark => remark.request) })
+
+  expect requests.any(request => request is :same_as(_, none))
+  expect requests.any(request => request is :same_as(_, some(:add(:no_peanuts))))
+  expect requests.any(request => request is :same_as(_, some(:drop(_))))
+  expect requests.any(request => request is :amend(:add(_)))
+  expect requests.any(request => request is :amend(:drop(_)))
+  expect requests.any(request => request is :switch_to(_))
+  expect requests.has(:cancel)
+}
