@@ -6,18 +6,27 @@ import io
 import screen_io { ScreenIo }
 import terminal
 import extra/term_ui as ui
+import ./app { App }
+import ./difficulty { TableSize }
 import ./view
 
 // A memory drill for servers.
-data Options is cli.Cli {}
+data Options {
+  seats: TableSize = 3,  // the size of the first table
+  seed: u64?,            // get the same tables as another run with this seed
+}
+
+Options is cli.Cli
 
 // How long the program has to finish after a signal such as SIGTERM.
 const time_to_stop = 5s
 
 // Takes over the terminal, runs the view until it ends, and then puts the terminal back.
-fn run_on_screen() -> ui.Ending {
+fn run_on_screen(edit state: App) -> ui.Ending {
   (ending, received) = terminal.full_screen(time_to_stop, screen => with ScreenIo = screen.io() {
-    ui.run_without_undo((edit provider) => with ui.View = edit provider { view.show() })
+    ui.run(edit state, (edit draft, edit provider) => with ui.View = edit provider {
+      view.show(edit draft)
+    })
   })
 
   // If a signal stopped the program, it exits by that signal once main has returned.
@@ -26,8 +35,9 @@ fn run_on_screen() -> ui.Ending {
 }
 
 fn main() -> u8 {
-  _ = cli.read<Options>("table-order") catch e { return cli.report(e) }
-  ending = run_on_screen() catch e {
+  options = cli.read<Options>("table-order") catch e { return cli.report(e) }
+  var state = App.new(options.seats, options.seed else u64(Random.below(Int.max_value())))
+  ending = run_on_screen(edit state) catch e {
     return io.report(1, "table-order: can't use the terminal: {e}")
   }
 

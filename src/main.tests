@@ -10,10 +10,10 @@ with Env = FakeEnv.new(),
   Stdout, Console = FakeStdout.new(),
   Terminal = FakeTerminal.new()
 
-test "q quits, and the terminal is put back" {
-  // If the q were lost, the program would rightly keep running.
+test "Esc quits, and the terminal is put back" {
+  // If the key were lost, the program would rightly keep running.
   run_as_written()
-  Stdin.after(2s, "q")
+  Stdin.after(2s, "\x1b")
   expect main() == 0 and Terminal.mode is :normal
   expect Stdout.out.contains("ramen")
 }
@@ -34,4 +34,16 @@ test "the terminal is put back after SIGTERM" {
 test "it says so if there's no terminal" {
   Terminal.attached = false
   expect main() == 1 and Log.lines.any(line => line.contains("can't use the terminal"))
+}
+
+test "--seats sets the size of the first table" {
+  run_as_written()
+  Env.arguments = ["--seats", "8"]
+  Stdin.after(1s, "\x1b")
+  expect main() == 0 and Stdout.out.contains("8 seats")
+}
+
+test "a table that's too small or too large is refused" {
+  Env.arguments = ["--seats", each("1", "9", "many")]
+  expect main() == 2
 }

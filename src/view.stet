@@ -1,11 +1,51 @@
-// What the screen shows, and what each key does.
+// Chooses the screen, and handles the keys that move from one to the next.
 import extra/term_ui as ui
+import extra/tui { Style }
+import ./app { App }
+import ./talk_screen
 import ./widgets
 
 // This runs again after every key, so change the state only inside a handler, such as
 // `if ui.is_pressed(…)`.
-pub fn show() {
-  widgets.menu_card()
-  if ui.is_pressed(:char('q'), help: "quit") { ui.quit() }
+pub fn show(edit state: App) {
+  title_bar(state)
+  match state.stage {
+    :welcome => {
+      welcome()
+      if ui.is_pressed(:char(' '), help: "go to the table") { state.hear_next() }
+    }
+    :listening(at) => {
+      talk_screen.show(state.party, at)
+      is_last = at + 1 == state.party.lines.size
+      if ui.is_pressed(:char(' '), help: if is_last { "write the ticket" } else { "next remark" }) {
+        state.hear_next()
+      }
+    }
+    :writing => widgets.menu_card()
+  }
+
+  if ui.is_pressed(:escape, help: "quit") { ui.quit() }
   ui.key_help()
+}
+
+fn title_bar(state: App) {
+  ui.row(gap: 2, padding: (1, 0), style: Style { reverse: true }, () => {
+    ui.label("Remember the Table's Order", style: widgets.strong, width: :fill)
+    ui.label("Table {state.table_number} · {state.party.diners.size} seats")
+  })
+}
+
+const instructions = """
+  Diners speak one at a time, and you hear each remark only once. They copy each other, change their minds and sometimes cancel. When the talk is over, type the kitchen ticket by seat, in the shorthand below.
+
+  A copy is the order as it stood at that moment. What either diner says later changes only their own order.
+
+  Above all, don't miss a dietary request.
+  """
+
+fn welcome() {
+  ui.scroll("welcome", () => {
+    ui.column(padding: (2, 1), () => ui.text(instructions))
+    widgets.menu_card()
+  })
 }

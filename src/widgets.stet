@@ -2,10 +2,20 @@
 import extra/term_ui as ui
 import extra/tui { Run, Style }
 import ./menu { Change, Dish, Item }
+import ./party { Line, Party }
+import ./talk { Seat }
 
 pub const strong = Style { bold: true }
 pub const muted = Style { dim: true }
 pub const dietary = Style { color: :magenta, bold: true }
+
+pub fn diner_at(guests: Party, seat: Seat) -> Text { "{guests.name_at(seat)} (seat {seat + 1})" }
+
+pub fn attribution(guests: Party, line: Line) -> Text {
+  speaker = diner_at(guests, line.seat)
+  other = line.nods_at else return speaker
+  "{speaker}, nodding at {diner_at(guests, other)}"
+}
 
 fn code_style(item: Item) -> Style {
   if item is :change(change) and change.is_dietary { dietary } else { strong }
