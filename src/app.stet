@@ -1,13 +1,19 @@
 // Where the trainee is in the drill. This module knows nothing about the screen.
 import random { Rng }
 import ./difficulty { TableSize }
+import ./marking { Mistake, Score }
+import ./menu { Order }
 import ./party { Party }
+import ./ticket { Draft }
 
 pub type Stage =
   | welcome
   // Holds the position of the remark that's being said.
   | listening(Size)
-  | writing
+  | writing(Draft)
+  | reviewing(Review)
+
+pub data Review { typed: List<Order>, mistakes: List<Mistake>, score: Score }
 
 pub data App { rng: Rng, party: Party, table_number: Int = 1, stage: Stage = :welcome }
 
@@ -22,7 +28,20 @@ pub fn App.hear_next(edit self) {
   match @stage {
     :welcome => @stage = :listening(0)
     :listening(at) if at + 1 < @party.lines.size => @stage = :listening(at + 1)
-    :listening(_) => @stage = :writing
-    :writing => {}
+    :listening(_) => @stage = :writing(Draft.blank(@party.diners.size))
+    :writing(_) | :reviewing(_) => {}
   }
+}
+
+// A ticket with a slip in it stays with the trainee, and isn't marked.
+pub fn App.send_ticket(edit self) {
+  :writing(draft) = edit @stage else return
+  typed = draft.orders() catch _ {
+    draft.was_refused = true
+    return
+  }
+
+  mistakes = marking.mistakes(@party.talk.orders, typed)
+  score = marking.score(@party.talk.orders, typed)
+  @stage = :reviewing(Review { typed, mistakes, score })
 }

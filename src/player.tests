@@ -1,12 +1,32 @@
 // Plays the drill on a screen with no terminal.
+import random
 import extra/term_ui as ui
 import ./app { App }
+import ./party { Party }
+import ./helpers { orders, talk_of }
 import ./view
 
 pub data Player { state: App, session: ui.Session }
 
 pub fn Player.new(take state: App, size: (Int, Int) = (80, 24)) -> Player {
   Player { state, session: ui.Session.new(size) }
+}
+
+// Returns a player who has just heard a table whose ticket is "PH XE", "RA NP XE" and "".
+pub fn at_sample_ticket(size: (Int, Int) = (80, 24)) -> Player {
+  heard = talk_of(3, [
+    (0, orders(:ramen, [:extra_egg])),
+    (2, orders(:udon)),
+    (1, :same_as(0, :add(:no_peanuts))),
+    (2, :cancel),
+    (0, :switch_to(:pho)),
+  ])
+
+  var rng = random.new(1)
+  guests = Party.new([:mei, :omar, :sam], heard, edit rng)
+  var trainee = Player.new(App { rng, party: guests }, size)
+  _ = trainee.press(" ".repeat(6))
+  trainee
 }
 
 // Returns the text on the screen after these keys.

@@ -1,6 +1,6 @@
 // The table from above, and the one remark that's being said.
 import extra/term_ui as ui
-import extra/tui { Frame, Run, Style }
+import extra/tui { Frame, Style }
 import ./party { Line, Party }
 import ./widgets
 
@@ -11,7 +11,6 @@ const bubble_columns = 64
 // On a screen with fewer rows, the picture makes way for the words.
 const rows_for_picture = 15
 
-const speaker = Style { color: :cyan, bold: true, reverse: true }
 const nodded_at = Style { color: :cyan, bold: true, underline: true }
 const wood = Style { color: :yellow }
 
@@ -56,7 +55,7 @@ fn draw_table(edit frame: Frame, guests: Party, line: Line) {
     place = if is_on_top { seat } else { 2 * per_side - 1 - seat }
     middle = left + place * place_width + place_width / 2
     style = if seat == line.seat {
-      speaker
+      widgets.current
     } else if line.nods_at == seat {
       nodded_at
     } else {

@@ -1,5 +1,26 @@
-// Reads the shorthand that the trainee types for one seat.
+// Reads the shorthand that the trainee types.
 import ./menu { Change, Dish, Item, Order }
+import ./talk { Seat }
+
+// A ticket that's being typed, with a line for each seat.
+pub data Draft { lines: List<Text>, was_refused: Bool = false }
+
+pub fn Draft.blank(seats: Size) -> Draft { Draft { lines: List.filled(seats, Text()) } }
+
+pub fn Draft.first_slip(self) -> Seat? { @lines.find_where(line => not is_readable(line)) }
+
+pub fn Draft.orders(self) -> List<Order> { @lines.map(line => read_line(line)) }
+
+fn is_readable(line: Str) -> Bool {
+  _ = read_line(line) catch _ { return false }
+  true
+}
+
+// Leaves off a last code of which only one letter has been typed so far.
+pub fn finished_part(line: Str) -> Str {
+  last = line.split_in(separators).last() else return line
+  if last.size == 1 { line[..line.size - 1] } else { line }
+}
 
 // These are slips of the fingers and not of the memory, so the trainee gets to mend them.
 pub type Slip = unknown_code(Text) | two_dishes
@@ -11,10 +32,12 @@ pub fn Slip.message(self) -> Text {
   }
 }
 
-// The codes are separated by spaces or commas.
+const separators = ascii_set(" ,")
+
 pub fn read_line(line: Str) -> Order {
   var items = List<Item>()
-  for code in line.replace(",", " ").words() {
+  for code in line.split_in(separators) {
+    if code.is_empty() { continue }
     items.push(menu.item_for(code) else fail Slip.unknown_code(code))
   }
 

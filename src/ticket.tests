@@ -22,3 +22,12 @@ test "any order reads back from its codes, however they're shuffled" (order: Ord
   rng.shuffle(edit codes)
   expect read_line(codes.join(" ")) == order
 }
+
+expect finished_part("RA N") == "RA "
+expect finished_part("RA NP") == "RA NP"
+expect finished_part("R ") == "R "
+expect finished_part("") == ""
+
+test "a line that's being typed is only ever cut short" (line: Text) {
+  expect line.starts_with(finished_part(line))
+}

@@ -2,7 +2,9 @@
 import extra/term_ui as ui
 import extra/tui { Style }
 import ./app { App }
+import ./review_screen
 import ./talk_screen
+import ./ticket_screen
 import ./widgets
 
 // This runs again after every key, so change the state only inside a handler, such as
@@ -21,11 +23,20 @@ pub fn show(edit state: App) {
         state.hear_next()
       }
     }
-    :writing => widgets.menu_card()
+    :writing(_) => write_ticket(edit state)
+    :reviewing(review) => review_screen.show(review)
   }
 
   if ui.is_pressed(:escape, help: "quit") { ui.quit() }
   ui.key_help()
+}
+
+fn write_ticket(edit state: App) {
+  :writing(draft) = edit state.stage else return
+  if ticket_screen.show(state.party.diners, edit draft) {
+    if draft.first_slip() is some(seat) { ticket_screen.focus_seat(seat) }
+    state.send_ticket()
+  }
 }
 
 fn title_bar(state: App) {

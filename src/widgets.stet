@@ -7,6 +7,8 @@ import ./talk { Seat }
 
 pub const strong = Style { bold: true }
 pub const muted = Style { dim: true }
+pub const current = Style { color: :cyan, bold: true, reverse: true }
+pub const wrong = Style { color: :red, bold: true }
 pub const dietary = Style { color: :magenta, bold: true }
 
 pub fn diner_at(guests: Party, seat: Seat) -> Text { "{guests.name_at(seat)} (seat {seat + 1})" }

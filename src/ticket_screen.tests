@@ -1,0 +1,41 @@
+import ./app { App }
+import ./player { Player, at_sample_ticket, unwrapped }
+
+test "the seats and the codes can be typed in any order" {
+  keys = each(
+    "PH XE\rRA NP XE\r\r\r",
+    "xe,ph\tnp xe ra\t\t\r",
+    "2xe ra 1xe ph2np3\r\r",
+    "\x1b[Bnp ra xe\x1b[A\x1b[Aph xe\x1b[B\x1b[B\x1b[B\x1b[B\r",
+    "09ph xc\x7fe\rra np xe\r\r\r",
+  )
+
+  var trainee = at_sample_ticket(each((80, 24), (50, 10)))
+  expect trainee.press(keys).contains("Dishes 3/3 · Changes 3/3")
+}
+
+test "a line is read back as it's typed, and half a code isn't a slip until it's left" {
+  var trainee = at_sample_ticket()
+  screen = trainee.press("np ra x")
+  expect screen.contains("ramen, no peanuts") and not screen.contains("isn't on the menu")
+  expect trainee.press("\r").contains("x isn't on the menu")
+}
+
+test "a ticket with a slip isn't marked until it's mended" {
+  var trainee = at_sample_ticket()
+  screen = trainee.press("ph xe\rra np xe ud\r\r\r")
+  expect screen.contains("Not sent. Check seat 2.") and screen.contains("only one dish")
+  expect not trainee.press("\x7f\x7f").contains("Not sent")
+  expect trainee.press("\r\r\r").contains("Dishes 3/3 · Changes 3/3")
+}
+
+test "the largest ticket fits with the whole menu, and without the talk" {
+  var trainee = Player.new(App.new(8, 1))
+  screen = unwrapped(trainee.press(" ".repeat(trainee.state.party.lines.size + 1)))
+  for seat, diner in trainee.state.party.diners {
+    expect screen.contains("{seat + 1} {diner.title}")
+  }
+
+  expect screen.contains("Send to the kitchen") and screen.contains("CM chow mein")
+  for line in trainee.state.party.lines { expect not screen.contains(line.words) }
+}
