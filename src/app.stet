@@ -13,7 +13,13 @@ pub type Stage =
   | writing(Draft)
   | reviewing(Review)
 
-pub data Review { typed: List<Order>, mistakes: List<Mistake>, score: Score }
+pub data Review {
+  typed: List<Order>,
+  mistakes: List<Mistake>,
+  score: Score,
+  // The mistake that's being replayed.
+  selected: Size = 0,
+}
 
 pub data App { rng: Rng, party: Party, table_number: Int = 1, stage: Stage = :welcome }
 

@@ -1,14 +1,102 @@
-// How the ticket went.
+// How the ticket went: each mistake, and a replay of the remarks behind it.
 import extra/term_ui as ui
+import extra/tui { Run, Style }
 import ./app { Review }
-import ./marking { Score }
+import ./difficulty
+import ./marking { Mistake, Score }
+import ./menu { Order }
+import ./party { Party }
+import ./replay
+import ./widgets
 
-pub fn show(review: Review) {
-  ui.label(score_text(review.score))
-  ui.spacer()
+const listed_mistakes = 5
+const scroll_step = 2
+
+pub fn show(guests: Party, edit review: Review) {
+  ui.column(padding: (1, 1), () => {
+    headline(review)
+    ui.label(score_text(review.score))
+  })
+
+  mistakes_page(guests, edit review)
+}
+
+fn headline(review: Review) {
+  count = review.mistakes.size.with_noun("mistake", "mistakes")
+  match difficulty.verdict(review.mistakes) {
+    :perfect => ui.label("A perfect ticket!", style: widgets.right)
+    :dietary_missed => ui.label("You missed a dietary request.", style: widgets.dietary)
+    :one_seat_wrong => ui.label("Close: {count}, on one seat.", style: widgets.strong)
+    :several_seats_wrong => ui.label("{count}, on more than one seat.", style: widgets.wrong)
+  }
 }
 
 pub fn score_text(score: Score) -> Text {
   Score { dishes, changes } = score
   "Dishes {dishes.right}/{dishes.total} · Changes {changes.right}/{changes.total}"
+}
+
+fn mistakes_page(guests: Party, edit review: Review) {
+  count = review.mistakes.size
+  if count == 0 { return ui.spacer() }
+
+  // These come before the list, which would otherwise take the keys.
+  replay_name = "replay {review.selected}"
+  if ui.is_pressed(:page_down, help: "scroll") { ui.scroll_by(replay_name, scroll_step) }
+  if ui.is_pressed(:page_up) { ui.scroll_by(replay_name, -scroll_step) }
+
+  rows = min(count, listed_mistakes)
+  keys = if count > 1 { " · ↑↓ to choose" } else { "" }
+  ui.panel("Mistake {review.selected + 1} of {count}{keys}", height: :fixed(rows + 2), () => {
+    review.selected = ui.list("mistakes", count, review.selected, takes_focus: false, at => {
+      mistake_row(guests, review.mistakes[at], review.typed)
+    })
+  })
+
+  ui.panel("Replay", padding: (1, 0), () => ui.scroll(replay_name, takes_focus: false, () => {
+    replay_of(guests, review.mistakes[review.selected], review.typed)
+  }))
+}
+
+fn mistake_row(guests: Party, mistake: Mistake, typed: [Order]) {
+  kind = if mistake.is_missed_dietary() {
+    Run { text: " DIETARY ", style: widgets.dietary }
+  } else {
+    Run { text: if mistake.fault is :wrong_dish { " Dish    " } else { " Change  " } }
+  }
+
+  what = complaint(mistake, guests.talk.orders[mistake.seat], typed[mistake.seat])
+  ui.styled_text(
+    [kind, Run { text: " {widgets.diner_at(guests, mistake.seat)} {what}" }],
+    wraps: false,
+  )
+}
+
+fn complaint(mistake: Mistake, wanted: Order, typed: Order) -> Text {
+  match mistake.fault {
+    :missed(change) => "wanted {change.code} {change.label}, and you left it off"
+    :unwanted(change) => "didn't want {change.code} {change.label}"
+    :wrong_dish => {
+      got = if typed.dish is some(dish) { "{dish.code} {dish.label}" } else { "no dish" }
+      dish = wanted.dish else return "canceled, but you sent {got}"
+      "wanted {dish.code} {dish.label}, but you sent {got}"
+    }
+  }
+}
+
+fn replay_of(guests: Party, mistake: Mistake, typed: [Order]) {
+  for at in replay.trail(guests.talk.remarks, mistake) { quote(guests, at) }
+  trap = replay.mix_up(guests.talk.remarks, mistake, typed[mistake.seat].dish) else return
+  ui.label("")
+  ui.text("This one didn't change {guests.name_at(mistake.seat)}'s order:", style: Style {
+    color: :yellow,
+  })
+
+  quote(guests, trap)
+}
+
+fn quote(guests: Party, at: Size) {
+  line = guests.lines[at]
+  ui.label("Remark {at + 1}: {widgets.attribution(guests, line)}", style: Style { color: :cyan })
+  ui.column(padding: (2, 0), () => ui.text("“{line.words}”", style: widgets.strong))
 }

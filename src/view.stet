@@ -24,7 +24,7 @@ pub fn show(edit state: App) {
       }
     }
     :writing(_) => write_ticket(edit state)
-    :reviewing(review) => review_screen.show(review)
+    :reviewing(_) => review_ticket(edit state)
   }
 
   if ui.is_pressed(:escape, help: "quit") { ui.quit() }
@@ -37,6 +37,11 @@ fn write_ticket(edit state: App) {
     if draft.first_slip() is some(seat) { ticket_screen.focus_seat(seat) }
     state.send_ticket()
   }
+}
+
+fn review_ticket(edit state: App) {
+  :reviewing(review) = edit state.stage else return
+  review_screen.show(state.party, edit review)
 }
 
 fn title_bar(state: App) {

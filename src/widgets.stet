@@ -8,6 +8,7 @@ import ./talk { Seat }
 pub const strong = Style { bold: true }
 pub const muted = Style { dim: true }
 pub const current = Style { color: :cyan, bold: true, reverse: true }
+pub const right = Style { color: :green, bold: true }
 pub const wrong = Style { color: :red, bold: true }
 pub const dietary = Style { color: :magenta, bold: true }
 
