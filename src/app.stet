@@ -13,10 +13,17 @@ pub type Stage =
   | writing(Draft)
   | reviewing(Review)
 
+pub table Page | title: Str {
+  mistakes     | "Mistakes"
+  ticket       | "Ticket"
+  whole_talk   | "Whole talk"
+}
+
 pub data Review {
   typed: List<Order>,
   mistakes: List<Mistake>,
   score: Score,
+  page: Page = :mistakes,
   // The mistake that's being replayed.
   selected: Size = 0,
 }
@@ -49,5 +56,6 @@ pub fn App.send_ticket(edit self) {
 
   mistakes = marking.mistakes(@party.talk.orders, typed)
   score = marking.score(@party.talk.orders, typed)
-  @stage = :reviewing(Review { typed, mistakes, score })
+  page: Page = if mistakes.is_empty() { :ticket } else { :mistakes }
+  @stage = :reviewing(Review { typed, mistakes, score, page })
 }

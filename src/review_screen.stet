@@ -1,12 +1,14 @@
-// How the ticket went: each mistake, and a replay of the remarks behind it.
+// How the ticket went: each mistake with a replay of the remarks behind it, the ticket beside the
+// right one, and the whole talk.
 import extra/term_ui as ui
 import extra/tui { Run, Style }
-import ./app { Review }
+import ./app { Page, Review }
 import ./difficulty
 import ./marking { Mistake, Score }
 import ./menu { Order }
 import ./party { Party }
 import ./replay
+import ./talk { Talk }
 import ./widgets
 
 const listed_mistakes = 5
@@ -18,7 +20,18 @@ pub fn show(guests: Party, edit review: Review) {
     ui.label(score_text(review.score))
   })
 
-  mistakes_page(guests, edit review)
+  var tab: Size = Int(review.page)
+  ui.row(gap: 1, padding: (1, 0), () => {
+    ui.tabs("pages", Page.all.map(page => page.title), edit tab, takes_focus: false)
+    ui.label("←→", style: widgets.muted)
+  })
+
+  review.page = Page.all[tab]
+  match review.page {
+    :mistakes => mistakes_page(guests, edit review)
+    :ticket => ticket_page(guests, review.typed)
+    :whole_talk => talk_page(guests)
+  }
 }
 
 fn headline(review: Review) {
@@ -38,7 +51,9 @@ pub fn score_text(score: Score) -> Text {
 
 fn mistakes_page(guests: Party, edit review: Review) {
   count = review.mistakes.size
-  if count == 0 { return ui.spacer() }
+  if count == 0 {
+    return ui.panel("Mistakes", height: :fill, () => ui.label(" None at all."))
+  }
 
   // These come before the list, which would otherwise take the keys.
   replay_name = "replay {review.selected}"
@@ -99,4 +114,44 @@ fn quote(guests: Party, at: Size) {
   line = guests.lines[at]
   ui.label("Remark {at + 1}: {widgets.attribution(guests, line)}", style: Style { color: :cyan })
   ui.column(padding: (2, 0), () => ui.text("“{line.words}”", style: widgets.strong))
+}
+
+fn ticket_page(guests: Party, typed: [Order]) {
+  ui.panel("Ticket", padding: (1, 0), () => ui.scroll("comparison", () => {
+    comparison_row("  Seat", "They wanted", "You sent", widgets.muted)
+    for seat, wanted in guests.talk.orders {
+      (mark, style) = if typed[seat] == wanted {
+        ("✓", widgets.right)
+      } else {
+        ("✗", widgets.wrong)
+      }
+
+      name = "{mark} {seat + 1} {guests.name_at(seat)}"
+      comparison_row(name, shorthand(wanted), shorthand(typed[seat]), style)
+    }
+  }))
+}
+
+fn comparison_row(seat: Str, wanted: Str, typed: Str, style: Style) {
+  ui.row(style: style, () => {
+    ui.label(seat, width: :fixed(14))
+    ui.label(wanted, width: :fixed(18))
+    ui.label(typed, width: :fill)
+  })
+}
+
+fn shorthand(order: Order) -> Text {
+  if order == Order {} { "nothing" } else { order.shorthand() }
+}
+
+fn talk_page(guests: Party) {
+  ui.panel("Whole talk · ↑↓ to scroll", padding: (1, 0), () => ui.scroll("talk", () => {
+    var so_far = Talk.new(guests.diners.size)
+    for at, remark in guests.talk.remarks {
+      so_far.hear(remark)
+      quote(guests, at)
+      now = shorthand(so_far.orders[remark.seat])
+      ui.label("  Seat {remark.seat + 1} now has {now}", style: widgets.muted)
+    }
+  }))
 }

@@ -2,6 +2,7 @@ import ./app { App }
 import ./player { Player, at_sample_ticket, unwrapped }
 
 const down = "\x1b[B"
+const right = "\x1b[C"
 const page_down = "\x1b[6~"
 
 // Returns the positions of the remarks that are quoted on the screen.
@@ -63,4 +64,18 @@ test "every mistake on the worst ticket of the largest table has a replay" {
     expect screen.contains("Mistake {at + 1} of") and not quoted(trainee, screen).is_empty()
     screen = trainee.press(down)
   }
+}
+
+test "the ticket is shown beside the right one" {
+  var trainee = at_sample_ticket()
+  screen = unwrapped(trainee.press("xe ph\rra\rud\r\r{right}"))
+  expect screen.contains("✓ 1 Mei PH XE PH XE ✗ 2 Omar RA NP XE RA ✗ 3 Sam nothing UD")
+}
+
+test "the whole talk can be read again, with each order as it then stood" {
+  var trainee = at_sample_ticket()
+  top = trainee.press("\r\r\r\r{right}{right}")
+  expect top.contains("Seat 1 now has RA XE") and top.contains("Seat 2 now has RA NP XE")
+  bottom = trainee.press(down.repeat(20))
+  expect bottom.contains("Seat 3 now has nothing") and bottom.contains("Seat 1 now has PH XE")
 }
