@@ -23,12 +23,35 @@ pub data Review {
   typed: List<Order>,
   mistakes: List<Mistake>,
   score: Score,
+  next_size: TableSize,
   page: Page = :mistakes,
   // The mistake that's being replayed.
   selected: Size = 0,
 }
 
-pub data App { rng: Rng, party: Party, table_number: Int = 1, stage: Stage = :welcome }
+// The sum of the tickets that have been sent.
+pub data Shift {
+  tickets: Int = 0,
+  perfect: Int = 0,
+  dietary_missed: Int = 0,
+  score: Score = Score {},
+}
+
+fn Shift.add(edit self, mistakes: [Mistake], score: Score) {
+  @tickets += 1
+  if mistakes.is_empty() { @perfect += 1 }
+  @dietary_missed += mistakes.count(mistake => mistake.is_missed_dietary())
+  @score.dishes.add(score.dishes)
+  @score.changes.add(score.changes)
+}
+
+pub data App {
+  rng: Rng,
+  party: Party,
+  table_number: Int = 1,
+  stage: Stage = :welcome,
+  shift: Shift = Shift {},
+}
 
 pub fn App.new(size: TableSize, seed: u64) -> App {
   var rng = random.new(seed)
@@ -56,6 +79,16 @@ pub fn App.send_ticket(edit self) {
 
   mistakes = marking.mistakes(@party.talk.orders, typed)
   score = marking.score(@party.talk.orders, typed)
+  @shift.add(mistakes, score)
+
+  next_size = difficulty.next_size(@party.diners.size, mistakes)
   page: Page = if mistakes.is_empty() { :ticket } else { :mistakes }
-  @stage = :reviewing(Review { typed, mistakes, score, page })
+  @stage = :reviewing(Review { typed, mistakes, score, next_size, page })
+}
+
+pub fn App.next_table(edit self) {
+  :reviewing(review) = @stage else return
+  @party = Party.invent(review.next_size, edit @rng)
+  @table_number += 1
+  @stage = :listening(0)
 }

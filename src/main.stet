@@ -6,7 +6,7 @@ import io
 import screen_io { ScreenIo }
 import terminal
 import extra/term_ui as ui
-import ./app { App }
+import ./app { App, Shift }
 import ./difficulty { TableSize }
 import ./view
 
@@ -34,6 +34,13 @@ fn run_on_screen(edit state: App) -> ui.Ending {
   ending
 }
 
+fn print_summary(shift: Shift) {
+  if shift.tickets == 0 { return }
+  Console.print("Dietary requests missed: {shift.dietary_missed}")
+  Console.print("Perfect tickets: {shift.perfect} of {shift.tickets}")
+  Console.print(shift.score.summary())
+}
+
 fn main() -> u8 {
   options = cli.read<Options>("table-order") catch e { return cli.report(e) }
   var state = App.new(options.seats, options.seed else u64(Random.below(Int.max_value())))
@@ -41,6 +48,7 @@ fn main() -> u8 {
     return io.report(1, "table-order: can't use the terminal: {e}")
   }
 
+  print_summary(state.shift)
   match ending {
     :quit => 0
     :interrupted => 130  // as a shell reports Ctrl-C

@@ -47,3 +47,12 @@ test "a table that's too small or too large is refused" {
   Env.arguments = ["--seats", each("1", "9", "many")]
   expect main() == 2
 }
+
+test "the shift is summed up at the end, unless no ticket was sent" {
+  run_as_written()
+  Env.arguments = ["--seats", "2", "--seed", "1"]
+  sends = each(true, false)
+  Stdin.after(1s, if sends { "     \r\r\r" } else { "     " })
+  Stdin.after(2s, "\x1b")
+  expect main() == 0 and Stdout.out.contains("Perfect tickets: 0 of 1") == sends
+}

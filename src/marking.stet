@@ -93,6 +93,10 @@ fn Tally.count(edit self, is_right: Bool) {
 
 pub data Score { dishes: Tally = Tally {}, changes: Tally = Tally {} }
 
+pub fn Score.summary(self) -> Text {
+  "Dishes {@dishes.right}/{@dishes.total} · Changes {@changes.right}/{@changes.total}"
+}
+
 // Every seat counts as a dish, and a change counts if it was wanted or typed.
 pub fn score(wanted: [Order], typed: [Order]) -> Score {
   require typed.size == wanted.size

@@ -4,7 +4,7 @@ import extra/term_ui as ui
 import extra/tui { Run, Style }
 import ./app { Page, Review }
 import ./difficulty
-import ./marking { Mistake, Score }
+import ./marking { Mistake }
 import ./menu { Order }
 import ./party { Party }
 import ./replay
@@ -17,7 +17,7 @@ const scroll_step = 2
 pub fn show(guests: Party, edit review: Review) {
   ui.column(padding: (1, 1), () => {
     headline(review)
-    ui.label(score_text(review.score))
+    ui.text("{review.score.summary()} · {outlook(guests.diners.size, review.next_size)}")
   })
 
   var tab: Size = Int(review.page)
@@ -44,9 +44,10 @@ fn headline(review: Review) {
   }
 }
 
-pub fn score_text(score: Score) -> Text {
-  Score { dishes, changes } = score
-  "Dishes {dishes.right}/{dishes.total} · Changes {changes.right}/{changes.total}"
+fn outlook(size: Int, next_size: Int) -> Text {
+  if next_size > size { return "The next table grows to {next_size} seats." }
+  if next_size < size { return "The next table shrinks to {next_size} seats." }
+  "The next table stays at {size} seats."
 }
 
 fn mistakes_page(guests: Party, edit review: Review) {

@@ -42,6 +42,9 @@ fn write_ticket(edit state: App) {
 fn review_ticket(edit state: App) {
   :reviewing(review) = edit state.stage else return
   review_screen.show(state.party, edit review)
+
+  // This is neither Enter nor Space, so that one press too many can't skip the review.
+  if ui.is_pressed(:char('n'), help: "next table") { state.next_table() }
 }
 
 fn title_bar(state: App) {

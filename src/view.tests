@@ -1,3 +1,4 @@
+import ./listener { Note, listen }
 import ./menu { Change, Dish }
 import ./player { Player, unwrapped }
 
@@ -27,4 +28,70 @@ test "Esc quits" {
   _ = trainee.press(" ".repeat(each(0, 1, 20)))
   _ = trainee.press("\x1b")
   expect trainee.session.has_quit()
+}
+
+// Plays a table by reading only the screen, and returns the review.
+fn serve_perfectly(edit trainee: Player, seats: Size) -> Text {
+  var pad = List.filled(seats, Note {}), screen = trainee.press("")
+  while not screen.contains("Kitchen ticket") {
+    named = screen.split_text("(seat ").map(part => part.first_bytes(1)).filter_map(n => n.to_int())
+    nods_at: Size? = if named.size > 1 { named[1] - 1 } else { none }
+    listen(edit pad, named[0] - 1, nods_at, unwrapped(screen))
+    screen = trainee.press(" ")
+  }
+
+  trainee.press(pad.map(note => note.line()).join("\r") + "\r\r")
+}
+
+test "a perfect memory takes the table from two seats to eight" {
+  var trainee = Player.new(App.new(2, 7))
+  var screen = trainee.press(" ")
+  for table_number, seats in [2, 3, 4, 5, 6, 7, 8, 8] {
+    expect screen.contains("Table {table_number + 1} · {seats} seats")
+    review = serve_perfectly(edit trainee, seats)
+    expect review.contains("A perfect ticket!")
+    expect review.contains(
+      if seats < 8 { "grows to {seats + 1} seats" } else { "stays at 8 seats" }
+    )
+    screen = trainee.press("n")
+  }
+
+  shift = trainee.state.shift
+  expect (shift.tickets, shift.perfect, shift.dietary_missed) == (8, 8, 0)
+  expect shift.score.dishes.right == 43 and shift.score.changes.right == shift.score.changes.total
+}
+
+test "a poor ticket shrinks the next table, and is counted once" {
+  var trainee = player.at_sample_ticket()
+  expect trainee.press("\r\r\r\r\r\r  ").contains("The next table shrinks to 2 seats.")
+  expect trainee.press("n").contains("Table 2 · 2 seats")
+  shift = trainee.state.shift
+  expect (shift.tickets, shift.perfect, shift.dietary_missed) == (1, 0, 1)
+  expect shift.score.summary() == "Dishes 1/3 · Changes 0/3"
+}
+
+table Keys     | bytes: Str {
+  space        | " "
+  rest_of_talk | "              "
+  enter        | "\r"
+  send         | "\r\r\r\r\r\r\r\r\r"
+  dish         | "ra "
+  change       | "np "
+  accent       | "é"
+  digit        | "4"
+  backspace    | "\x7f"
+  tab          | "\t"
+  up           | "\x1b[A"
+  down         | "\x1b[B"
+  right        | "\x1b[C"
+  left         | "\x1b[D"
+  page_down    | "\x1b[6~"
+  next         | "n"
+}
+
+test "no keys break it, on a screen of any size" (steps: List<Keys>, columns: u8, rows: u8) {
+  var trainee = Player.new(App.new(3, 1), (Int(columns), Int(rows) / 4))
+  _ = trainee.press(Keys.rest_of_talk.bytes.repeat(steps.size % 2))
+  for keys in steps.first_items(30) { _ = trainee.press(keys.bytes) }
+  expect not trainee.session.has_quit()
 }

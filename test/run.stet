@@ -1,6 +1,6 @@
 // Types into the built program, PROGRAM, on a terminal of its own, and checks what it draws.
 //
-// Keep this to starting, a key or two and quitting. Test whole screens with a ui.Session.
+// It plays one table. Whole screens are tested with a ui.Session.
 import exec
 import net
 import settings
@@ -25,13 +25,20 @@ fn main() {
     input_permit: exec.any_input(),
   }
 
-  // To pass arguments, write "{program} ARG" in place of `program`.
   :started(child) = exec.start(program, options) else panic("it didn't start")
   terminal = Exec.stream(child, :input) else panic("it has no terminal")
   var screen = tui.Pane.new(80, 24, 0)
   wait_for(terminal, edit screen, "RA ramen")
   terminal.add(" ".bytes)
   wait_for(terminal, edit screen, "Remark 1 of 5")
+  terminal.add(" ".repeat(5).bytes)
+  wait_for(terminal, edit screen, "Kitchen ticket")
+
+  // A blank ticket is always wrong, since somebody always eats.
+  terminal.add("\r".repeat(4).bytes)
+  wait_for(terminal, edit screen, "Replay")
+  terminal.add("n".bytes)
+  wait_for(terminal, edit screen, "Table 2")
   terminal.add("\x1b".bytes)
 
   // Read to the end, since it can't end while the terminal's buffer is full.
