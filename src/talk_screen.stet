@@ -8,25 +8,28 @@ const place_width = 12
 const picture_rows = 6
 const bubble_columns = 64
 
-// On a screen with fewer rows, the picture makes way for the words.
-const rows_for_picture = 15
+// On a smaller screen, the picture and the bubble make way for the words.
+const columns_needed = bubble_columns
+const rows_needed = 18
 
 const nodded_at = Style { color: :cyan, bold: true, underline: true }
 const wood = Style { color: :yellow }
 
 pub fn show(guests: Party, at: Size) {
   line = guests.lines[at]
-  ui.with_size((_, rows) => ui.column(gap: 1, () => {
-    if rows >= rows_for_picture {
+  ui.with_size((columns, rows) => ui.column(gap: 1, () => {
+    if columns >= columns_needed and rows >= rows_needed {
       ui.spacer()
       ui.canvas(height: :fixed(picture_rows), (edit frame) => draw_table(edit frame, guests, line))
+      ui.row(() => {
+        ui.spacer()
+        speech_bubble(guests, line)
+        ui.spacer()
+      })
+    } else {
+      ui.text(widgets.attribution(guests, line))
+      ui.text("“{line.words}”", style: widgets.strong)
     }
-
-    ui.row(() => {
-      ui.spacer()
-      speech_bubble(guests, line)
-      ui.spacer()
-    })
 
     ui.label("Remark {at + 1} of {guests.lines.size}", style: widgets.muted, align: :center)
     ui.spacer()

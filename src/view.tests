@@ -11,13 +11,14 @@ test "the first screen gives the rules and every code" {
 }
 
 test "Space brings each remark, whole and by itself, and then the talk disappears" {
-  size = each((80, 24), (50, 12))
+  size = each((80, 24), (64, 20), (50, 12), (30, 12))
   var trainee = Player.new(App.new(8, u64(each(0..10))), size)
   guests = copy trainee.state.party
   for line in guests.lines {
     screen = unwrapped(trainee.press(" "))
     expect screen.contains("“{line.words}”") and screen.count("“") == 1
     expect screen.contains("{guests.name_at(line.seat)} (seat {line.seat + 1})")
+    if line.nods_at is some(other) { expect screen.contains("nodding at {guests.name_at(other)}") }
   }
 
   expect not trainee.press(" ").contains("“")
