@@ -104,10 +104,9 @@ fn replay_of(guests: Party, mistake: Mistake, typed: [Order]) {
   for at in replay.trail(guests.talk.remarks, mistake) { quote(guests, at) }
   trap = replay.mix_up(guests.talk.remarks, mistake, typed[mistake.seat].dish) else return
   ui.label("")
-  ui.text("This one didn't change {guests.name_at(mistake.seat)}'s order:", style: Style {
-    color: :yellow,
-  })
-
+  changed = guests.name_at(guests.lines[trap].seat)
+  warning = "This changed {changed}'s order, and not {guests.name_at(mistake.seat)}'s:"
+  ui.text(warning, style: Style { color: :yellow })
   quote(guests, trap)
 }
 

@@ -44,7 +44,7 @@ test "carrying a later change over to a copy is pointed out" {
   var trainee = at_sample_ticket()
   screen = trainee.press("ph xe\rph np xe\r\r\r")
   expect screen.contains("Close: 1 mistake, on one seat.")
-  expect screen.contains("This one didn't change Omar's order:")
+  expect screen.contains("This changed Mei's order, and not Omar's:")
   expect quoted(trainee, screen) == [0, 2, 4]
 }
 
