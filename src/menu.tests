@@ -18,3 +18,7 @@ test "an order is written in the menu's order" {
   expect order.in_words() == "udon, no peanuts, extra egg"
   expect Order {}.shorthand() == ""
 }
+
+// The claims about marking take these flags on trust.
+expect Change.all.filter(change => change.is_dietary).map(change => change.code).join(" ")
+  == "NP NS GF VG"

@@ -1,5 +1,7 @@
+import ./difficulty { TableSize }
 import ./helpers { AnyRequest, SmallSeat, any_talk, orders, talk_of }
 import ./menu { Order }
+import ./script
 import ./talk { Talk }
 
 fn sample() -> List<Remark> {
@@ -71,4 +73,16 @@ test "the replayed remarks alone give the right answer" (
   var replayed = Talk.new(3)
   for at in found { replayed.hear(whole.remarks[at]) }
   expect found.is_sorted() and agree_on(fault, replayed.orders[seat], whole.orders[seat])
+}
+
+test "at an invented table, any mistake has a remark behind it" (
+  size: TableSize,
+  seed: u64,
+  fault: Fault,
+) {
+  remarks = script.invent(size, seed).remarks
+  for seat in 0..size {
+    found = trail(remarks, Mistake { seat, fault })
+    expect found.last() is some(at) and remarks[at].seat == seat
+  }
 }
