@@ -13,3 +13,13 @@
 5. **Every error comes with the remark behind it,** in the words that I heard.
 6. **The drill is fair.** What the diners say is enough to write a perfect ticket, and none of it is on the screen while I type.
 7. **The next table follows how I did.** It only grows after a perfect ticket, and always has 2 to 8 seats.
+
+## Other rules
+- A diner's second order, or second copy, replaces all of their first. A switch of dish keeps their changes. They say which they mean.
+- A diner never gives up a dietary request that they made themselves, and repeats it if they order again. One that they only copied, they may drop.
+- A table of n seats makes n + n/2 + 1 remarks, rounded down. Diners order in no fixed seat order. There's always a copy with a change of mind after it, and somebody always eats.
+- The talk has no time limit, and there's no going back to an earlier remark.
+- A code that isn't on the menu, or a second dish on a seat, stops the ticket from being sent and costs nothing. A change that's typed twice counts once. Changes with no dish can be sent, and are marked.
+- Every seat counts as one dish in the score, even a canceled one. A change counts if it was wanted or typed.
+- A dietary change that a diner didn't want is an ordinary mistake. After the missed dietary requests, mistakes are listed by seat.
+- The exit code is 0 after Esc, 130 after Ctrl-C, 1 with no terminal and 2 for a wrong option.
