@@ -28,7 +28,7 @@ pub fn show(guests: Party, edit review: Review) {
 
   review.page = Page.all[tab]
   match review.page {
-    :mistakes => mistakes_page(guests, edit review)
+    :mistakes => ui.with_size((_, rows) => mistakes_page(guests, edit review, rows))
     :ticket => ticket_page(guests, review.typed)
     :whole_talk => talk_page(guests)
   }
@@ -50,7 +50,7 @@ fn outlook(size: Int, next_size: Int) -> Text {
   "The next table stays at {size} seats."
 }
 
-fn mistakes_page(guests: Party, edit review: Review) {
+fn mistakes_page(guests: Party, edit review: Review, page_rows: Size) {
   count = review.mistakes.size
   if count == 0 {
     return ui.panel("Mistakes", height: :fill, () => ui.label(" None at all."))
@@ -61,7 +61,8 @@ fn mistakes_page(guests: Party, edit review: Review) {
   if ui.is_pressed(:page_down, help: "scroll") { ui.scroll_by(replay_name, scroll_step) }
   if ui.is_pressed(:page_up) { ui.scroll_by(replay_name, -scroll_step) }
 
-  rows = min(count, listed_mistakes)
+  // The list takes at most half of what the two borders leave, so that the replay has room.
+  rows = min(count, ((page_rows - 4) / 2).clamp(1, listed_mistakes))
   keys = if count > 1 { " · ↑↓ to choose" } else { "" }
   ui.panel("Mistake {review.selected + 1} of {count}{keys}", height: :fixed(rows + 2), () => {
     review.selected = ui.list("mistakes", count, review.selected, takes_focus: false, at => {

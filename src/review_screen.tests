@@ -79,3 +79,9 @@ test "the whole talk can be read again, with each order as it then stood" {
   bottom = trainee.press(down.repeat(20))
   expect bottom.contains("Seat 3 now has nothing") and bottom.contains("Seat 1 now has PH XE")
 }
+
+test "a long list leaves room for the replay on a short screen" {
+  var trainee = at_sample_ticket((80, 14))
+  screen = trainee.press("\r\r\r\r")
+  expect screen.contains("Mistake 1 of 5") and quoted(trainee, screen) == [2]
+}
