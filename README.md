@@ -6,7 +6,7 @@ A memory drill for servers, in the terminal. Invented diners order noodles one a
     tmp/main                      # start with three seats
     tmp/main --seats 6 --seed 42  # start with six, and get the same table each time
 
-It looks best on a terminal of 80 by 24 or more. It saves nothing, and prints your totals when you quit.
+It looks best on a terminal of 80 by 24 or more. Below 50 columns or 17 rows, the review shows one mistake at a time, and every replay can still be read at 30 by 12. It saves nothing, and prints your totals when you quit.
 
 | While you | Keys |
 |-|-|

@@ -35,5 +35,8 @@ pub fn Player.press(edit self, keys: Str) -> Text {
   @session.render((edit provider) => with ui.View = edit provider { view.show(edit @state) }).text()
 }
 
-// Returns a screen as one line without its borders, so that wrapped words can be searched for.
-pub fn unwrapped(screen: Str) -> Text { screen.replace("│", " ").words().list().join(" ") }
+// Returns a screen as one line without its borders and scroll bars, so that wrapped words can be
+// searched for.
+pub fn unwrapped(screen: Str) -> Text {
+  screen.replace("│", " ").replace("┃", " ").words().list().join(" ")
+}

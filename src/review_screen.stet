@@ -14,12 +14,48 @@ import ./widgets
 const listed_mistakes = 5
 const scroll_step = 2
 
+// On a smaller screen, the score, the list and the borders make way for the replay.
+const columns_needed = 50
+const rows_needed = 15
+
 pub fn show(guests: Party, edit review: Review) {
+  ui.with_size((columns, rows) => {
+    if columns >= columns_needed and rows >= rows_needed {
+      show_in_full(guests, edit review)
+    } else {
+      show_compactly(guests, edit review)
+    }
+  })
+}
+
+fn show_in_full(guests: Party, edit review: Review) {
   ui.column(padding: (1, 1), () => {
     headline(review)
-    ui.text("{review.score.summary()} · {outlook(guests.diners.size, review.next_size)}")
+    summary(guests, review)
   })
 
+  page_tabs(edit review)
+  match review.page {
+    :mistakes => ui.with_size((_, rows) => mistakes_page(guests, edit review, rows))
+    :ticket => ticket_page(guests, review.typed)
+    :whole_talk => talk_page(guests)
+  }
+}
+
+fn show_compactly(guests: Party, edit review: Review) {
+  headline(review)
+  page_tabs(edit review)
+  match review.page {
+    :mistakes => ui.with_size((_, rows) => one_mistake_page(guests, edit review, rows))
+    :ticket => {
+      summary(guests, review)
+      ticket_page(guests, review.typed)
+    }
+    :whole_talk => talk_page(guests)
+  }
+}
+
+fn page_tabs(edit review: Review) {
   var tab: Size = Int(review.page)
   ui.row(gap: 1, padding: (1, 0), () => {
     ui.tabs("pages", Page.all.map(page => page.title), edit tab, takes_focus: false)
@@ -27,11 +63,6 @@ pub fn show(guests: Party, edit review: Review) {
   })
 
   review.page = Page.all[tab]
-  match review.page {
-    :mistakes => ui.with_size((_, rows) => mistakes_page(guests, edit review, rows))
-    :ticket => ticket_page(guests, review.typed)
-    :whole_talk => talk_page(guests)
-  }
 }
 
 fn headline(review: Review) {
@@ -44,6 +75,10 @@ fn headline(review: Review) {
   }
 }
 
+fn summary(guests: Party, review: Review) {
+  ui.text("{review.score.summary()} · {outlook(guests.diners.size, review.next_size)}")
+}
+
 fn outlook(size: Int, next_size: Int) -> Text {
   if next_size > size { return "The next table grows to {next_size} seats." }
   if next_size < size { return "The next table shrinks to {next_size} seats." }
@@ -52,30 +87,63 @@ fn outlook(size: Int, next_size: Int) -> Text {
 
 fn mistakes_page(guests: Party, edit review: Review, page_rows: Size) {
   count = review.mistakes.size
-  if count == 0 {
-    return ui.panel("Mistakes", height: :fill, () => ui.label(" None at all."))
-  }
+  if count == 0 { return no_mistakes() }
 
-  // These come before the list, which would otherwise take the keys.
-  replay_name = "replay {review.selected}"
-  if ui.is_pressed(:page_down, help: "scroll") { ui.scroll_by(replay_name, scroll_step) }
-  if ui.is_pressed(:page_up) { ui.scroll_by(replay_name, -scroll_step) }
+  // This comes before the list, which would otherwise take the keys.
+  scroll_replay(review, scroll_step)
 
   // The list takes at most half of what the two borders leave, so that the replay has room.
   rows = min(count, ((page_rows - 4) / 2).clamp(1, listed_mistakes))
-  keys = if count > 1 { " · ↑↓ to choose" } else { "" }
-  ui.panel("Mistake {review.selected + 1} of {count}{keys}", height: :fixed(rows + 2), () => {
+  ui.panel(position(review), height: :fixed(rows + 2), () => {
     review.selected = ui.list("mistakes", count, review.selected, takes_focus: false, at => {
-      mistake_row(guests, review.mistakes[at], review.typed)
+      mistake_row(guests, review.mistakes[at], review.typed, wraps: false)
     })
   })
 
-  ui.panel("Replay", padding: (1, 0), () => ui.scroll(replay_name, takes_focus: false, () => {
-    replay_of(guests, review.mistakes[review.selected], review.typed)
-  }))
+  ui.panel("Replay", padding: (1, 0), () => {
+    ui.scroll(replay_name(review), takes_focus: false, () => {
+      replay_of(guests, review.mistakes[review.selected], review.typed)
+    })
+  })
 }
 
-fn mistake_row(guests: Party, mistake: Mistake, typed: [Order]) {
+fn one_mistake_page(guests: Party, edit review: Review, page_rows: Size) {
+  count = review.mistakes.size
+  if count == 0 { return no_mistakes() }
+
+  // One row stays in sight, to read on from.
+  scroll_replay(review, max(page_rows - 1, 1))
+  if ui.is_pressed(:down) { review.selected = min(review.selected + 1, count - 1) }
+  if ui.is_pressed(:up) { review.selected = max(review.selected - 1, 0) }
+
+  mistake = review.mistakes[review.selected]
+  ui.scroll(replay_name(review), takes_focus: false, () => {
+    ui.label(position(review), style: widgets.muted)
+    mistake_row(guests, mistake, review.typed, wraps: true)
+    replay_of(guests, mistake, review.typed)
+    ui.label("")
+    summary(guests, review)
+  })
+}
+
+fn no_mistakes() {
+  ui.panel("Mistakes", height: :fill, () => ui.label(" None at all."))
+}
+
+fn position(review: Review) -> Text {
+  keys = if review.mistakes.size > 1 { " · ↑↓ to choose" } else { "" }
+  "Mistake {review.selected + 1} of {review.mistakes.size}{keys}"
+}
+
+// Each mistake's replay has its own name, so that it starts at its top.
+fn replay_name(review: Review) -> Text { "replay {review.selected}" }
+
+fn scroll_replay(review: Review, step: Int) {
+  if ui.is_pressed(:page_down, help: "scroll") { ui.scroll_by(replay_name(review), step) }
+  if ui.is_pressed(:page_up) { ui.scroll_by(replay_name(review), -step) }
+}
+
+fn mistake_row(guests: Party, mistake: Mistake, typed: [Order], wraps: Bool) {
   kind = if mistake.is_missed_dietary() {
     Run { text: " DIETARY ", style: widgets.dietary }
   } else {
@@ -85,7 +153,7 @@ fn mistake_row(guests: Party, mistake: Mistake, typed: [Order]) {
   what = complaint(mistake, guests.talk.orders[mistake.seat], typed[mistake.seat])
   ui.styled_text(
     [kind, Run { text: " {widgets.diner_at(guests, mistake.seat)} {what}" }],
-    wraps: false,
+    wraps: wraps,
   )
 }
 
@@ -113,7 +181,7 @@ fn replay_of(guests: Party, mistake: Mistake, typed: [Order]) {
 
 fn quote(guests: Party, at: Size) {
   line = guests.lines[at]
-  ui.label("Remark {at + 1}: {widgets.attribution(guests, line)}", style: Style { color: :cyan })
+  ui.text("Remark {at + 1}: {widgets.attribution(guests, line)}", style: Style { color: :cyan })
   ui.column(padding: (2, 0), () => ui.text("“{line.words}”", style: widgets.strong))
 }
 

@@ -1,8 +1,11 @@
 import ./app { App }
+import ./difficulty { TableSize }
 import ./player { Player, at_sample_ticket, unwrapped }
 
+const up = "\x1b[A"
 const down = "\x1b[B"
 const right = "\x1b[C"
+const page_up = "\x1b[5~"
 const page_down = "\x1b[6~"
 
 // Returns the positions of the remarks that are quoted on the screen.
@@ -49,7 +52,7 @@ test "carrying a later change over to a copy is pointed out" {
 }
 
 test "a replay that doesn't fit can be scrolled" {
-  var trainee = at_sample_ticket((80, 14))
+  var trainee = at_sample_ticket(each((80, 12), (80, 17)))
   top = trainee.press("ph xe\rph np xe\r\r\r")
   bottom = trainee.press(page_down.repeat(9))
   expect not quoted(trainee, top).has(4) and quoted(trainee, bottom).has(4)
@@ -81,7 +84,92 @@ test "the whole talk can be read again, with each order as it then stood" {
 }
 
 test "a long list leaves room for the replay on a short screen" {
-  var trainee = at_sample_ticket((80, 14))
+  var trainee = at_sample_ticket(each((80, 14), (80, 17)))
   screen = trainee.press("\r\r\r\r")
   expect screen.contains("Mistake 1 of 5") and quoted(trainee, screen) == [2]
+}
+
+fn after_blank_ticket(seats: TableSize, seed: u64, size: (Int, Int)) -> Player {
+  var trainee = Player.new(App.new(seats, seed), size)
+  _ = trainee.press(" ".repeat(trainee.state.party.lines.size + 1) + "\r".repeat(seats + 1))
+  trainee
+}
+
+// Pages down until all of `text` has been seen, in order. Each word has to be on a screen with the
+// one before it, so no row can have been skipped or cut short.
+fn can_read(edit trainee: Player, text: Str) -> Bool {
+  words = text.words().list()
+  var seen = 1, screen = trainee.press("")
+  loop {
+    while unwrapped(screen).contains("{words[seen - 1]} {words[seen]}") {
+      seen += 1
+      if seen == words.size { return true }
+    }
+
+    next = trainee.press(page_down)
+    if next == screen { return false }
+    screen = next
+  }
+}
+
+// The first words of a replay are there at once, and the rest of it can be scrolled to.
+fn expect_readable_replays(edit trainee: Player, most: Size) {
+  guests = copy trainee.state.party
+  :reviewing(review) = copy trainee.state.stage else panic("the ticket wasn't sent")
+  var screen = trainee.press("")
+  for number, mistake in review.mistakes.first_items(most) {
+    behind = replay.trail(guests.talk.remarks, mistake)
+    expect screen.contains("Mistake {number + 1} of")
+    expect unwrapped(screen).contains("“{guests.lines[behind[0]].words.first_bytes(12).trim()}")
+    for at in behind {
+      line = guests.lines[at]
+      quotation = "Remark {at + 1}: {widgets.attribution(guests, line)} “{line.words}”"
+      expect can_read(edit trainee, quotation)
+    }
+
+    screen = trainee.press(down)
+  }
+}
+
+test "every replay can be read on a small screen" {
+  var trainee = after_blank_ticket(3, 3, each((80, 13), (60, 14), (50, 12), (30, 12)))
+  expect_readable_replays(edit trainee, 10)
+}
+
+test "a replay can be read at each height, on either side of where the layout changes" {
+  var trainee = after_blank_ticket(3, 3, (each(30, 49, 50, 80), each(12..=20)))
+  expect_readable_replays(edit trainee, 3)
+}
+
+type Columns = Int where 30 <= it <= 100
+type Rows = Int where 12 <= it <= 30
+
+test "a replay can be read at any table, on any screen from 30 by 12" (
+  seats: TableSize,
+  seed: u64,
+  columns: Columns,
+  rows: Rows,
+) {
+  var trainee = after_blank_ticket(seats, seed, (columns, rows))
+  expect_readable_replays(edit trainee, 3)
+}
+
+test "a small screen has the whole mistake, the warning, the score and the next size" {
+  var trainee = at_sample_ticket(each((30, 12), (50, 12), (80, 12)))
+  screen = unwrapped(trainee.press("ph xe\rph np xe\r\r\r"))
+  summary = "Dishes 2/3 · Changes 3/3 · The next table stays at 3 seats."
+  expect screen.contains("Omar (seat 2) wanted RA ramen, but you sent PH pho")
+  expect can_read(edit trainee, "This changed Mei's order, and not Omar's: Remark 5")
+  expect can_read(edit trainee, summary)
+  expect unwrapped(trainee.press(right)).contains(summary)
+}
+
+test "the keys go back as well as on, and stop at the first mistake and the last" {
+  var trainee = at_sample_ticket(each((30, 12), (80, 17)))
+  first = trainee.press("ph\rph np xe\r\r\r")
+  expect first.contains("Mistake 1 of 2") and trainee.press(up) == first
+  last = trainee.press(down)
+  expect last.contains("Mistake 2 of 2") and trainee.press(down) == last
+  expect trainee.press(page_down) != last and trainee.press(page_up) == last
+  expect trainee.press(up) == first
 }
