@@ -28,11 +28,47 @@ pub fn Request.dietary_need(self) -> Change? {
 
 pub data Remark { seat: Seat, request: Request }
 
+// The dish that a seat has once these remarks have been made. A copy looks only at the remarks
+// before it.
+pub spec fn dish_after(remarks: [Remark], seat: Seat) -> Dish? {
+  last = remarks.last() else return none
+  earlier = remarks[..remarks.size - 1]
+  if last.seat != seat { return dish_after(earlier, seat) }
+  match last.request {
+    :order(dish, _) | :switch_to(dish) => dish
+    :same_as(source, _) => dish_after(earlier, source)
+    :amend(_) => dish_after(earlier, seat)
+    :cancel => none
+  }
+}
+
+// The same, for whether the seat has this change.
+pub spec fn has_after(remarks: [Remark], seat: Seat, change: Change) -> Bool {
+  last = remarks.last() else return false
+  earlier = remarks[..remarks.size - 1]
+  if last.seat != seat { return has_after(earlier, seat, change) }
+  match last.request {
+    :order(_, changes) => changes.has(change)
+    :same_as(_, some(:add(named))) | :amend(:add(named)) if named == change => true
+    :same_as(_, some(:drop(named))) | :amend(:drop(named)) if named == change => false
+    :same_as(source, _) => has_after(earlier, source, change)
+    :amend(_) | :switch_to(_) => has_after(earlier, seat, change)
+    :cancel => false
+  }
+}
+
 pub type Talk {
   pub readonly remarks: List<Remark>,
   // By seat, as they stand after the last remark.
   pub readonly orders: List<Order>,
 }
+  // However a talk was made, its orders are what its remarks add up to.
+  claim every seat in 0..@orders.size { @orders[seat].dish == dish_after(@remarks, seat) }
+  claim every seat in 0..@orders.size {
+    every change: Change {
+      @orders[seat].changes.has(change) == has_after(@remarks, seat, change)
+    }
+  }
 
 pub fn Talk.new(seats: Size) -> Talk {
   claim result.remarks.is_empty() and result.orders.size == seats
