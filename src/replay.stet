@@ -24,11 +24,113 @@ fn is_about(tweak: talk.Tweak, fault: Fault) -> Bool {
   fault == :missed(change) or fault == :unwanted(change)
 }
 
+// The part of an order that a fault is in: the dish, or whether it has one change.
+spec type Part = dish(Dish?) | has_change(Bool)
+
+spec fn part_after(remarks: [Remark], seat: Seat, fault: Fault) -> Part {
+  match fault {
+    :wrong_dish => :dish(talk.dish_after(remarks, seat))
+    :missed(change) | :unwanted(change) => :has_change(talk.has_after(remarks, seat, change))
+  }
+}
+
+// What a listener learns about that part from this request alone.
+spec fn stated(request: Request, fault: Fault) -> Part? {
+  match fault {
+    :wrong_dish => match request {
+      :order(dish, _) | :switch_to(dish) => :dish(dish)
+      :cancel => :dish(none)
+      :same_as(_, _) | :amend(_) => none
+    }
+    :missed(change) | :unwanted(change) => match request {
+      :order(_, changes) => :has_change(changes.has(change))
+      :cancel => :has_change(false)
+      :same_as(_, some(:add(named))) | :amend(:add(named)) if named == change => :has_change(true)
+      :same_as(_, some(:drop(named))) | :amend(:drop(named)) if named == change =>
+        :has_change(false)
+      :same_as(_, _) | :amend(_) | :switch_to(_) => none
+    }
+  }
+}
+
+// Whether the remark copies this seat's part, and says nothing about it itself.
+spec fn carries(remark: Remark, from: Seat, fault: Fault) -> Bool {
+  remark.request is :same_as(source, _) and source == from and stated(remark.request, fault) is none
+}
+
+// Whether this seat neither states nor copies the part in the remarks `from..to`.
+spec fn is_left_alone(remarks: [Remark], from: Int, to: Int, seat: Seat, fault: Fault) -> Bool {
+  every at, remark in remarks {
+    if from <= at < to and remark.seat == seat {
+      stated(remark.request, fault) is none and remark.request is not :same_as(_, _)
+    }
+  }
+}
+
+// Whether the remark at `to` copies the part just as the remark at `from` left it.
+spec fn passes_on(remarks: [Remark], from: Int, to: Int, fault: Fault) -> Bool {
+  0 <= from < to < remarks.size
+    and carries(remarks[to], remarks[from].seat, fault)
+    and is_left_alone(remarks, from + 1, to, remarks[from].seat, fault)
+}
+
 // Returns the remark that decided what the trainee got wrong, and then each copy that carried it to
 // the seat of the mistake.
 pub fn trail(remarks: [Remark], mistake: Mistake) -> List<Size> {
+  spec fault = mistake.fault
+  claim every at in result { at < remarks.size }
+
+  // There's a replay, unless the diner never spoke of the matter.
+  claim result.is_empty() == is_left_alone(remarks, 0, remarks.size, mistake.seat, fault)
+
+  // It begins with a remark that states the right answer, unless that's a copy of a diner who
+  // hadn't spoken of the matter either.
+  claim if result.first() is some(first) {
+    stated(remarks[first].request, fault) == part_after(remarks, mistake.seat, fault)
+      or (remarks[first].request is :same_as(source, _)
+        and carries(remarks[first], source, fault)
+        and is_left_alone(remarks, 0, first, source, fault))
+  }
+
+  // Each of the others copies the speaker before it, who hadn't gone back on it by then.
+  claim every step in 1..result.size { passes_on(remarks, result[step - 1], result[step], fault) }
+
+  // It ends with the diner's own last word on the matter.
+  claim if result.last() is some(last) {
+    remarks[last].seat == mistake.seat
+      and is_left_alone(remarks, last + 1, remarks.size, mistake.seat, fault)
+  }
+
+  // No replayed remark misleads: each one left its speaker with the right answer.
+  claim every at in result {
+    part_after(remarks[..=at], remarks[at].seat, fault) == part_after(remarks, mistake.seat, fault)
+  }
+
   var found = List<Size>(), seat = mistake.seat
   for at, remark in reverse remarks {
+    invariant every later in found { at <= later < remarks.size }
+    invariant part_after(remarks[..at], seat, fault) == part_after(remarks, mistake.seat, fault)
+    invariant is_left_alone(remarks, at, found.first() else remarks.size, seat, fault)
+    invariant if found.first() is some(first) {
+      carries(remarks[first], seat, fault)
+    } else {
+      seat == mistake.seat
+    }
+
+    invariant every step in 1..found.size {
+      passes_on(remarks, found[step - 1], found[step], fault)
+    }
+
+    invariant if found.last() is some(last) {
+      remarks[last].seat == mistake.seat
+        and is_left_alone(remarks, last + 1, remarks.size, mistake.seat, fault)
+    }
+
+    invariant every later in found {
+      part_after(remarks[..=later], remarks[later].seat, fault)
+        == part_after(remarks, mistake.seat, fault)
+    }
+
     if remark.seat != seat { continue }
     match bearing(remark.request, mistake.fault) {
       :decides => return [at] + found
