@@ -4,6 +4,7 @@
 - **What counts as a dietary request?** The spec doesn't say. Here it's one of four changes that the menu marks as dietary: no peanuts, no shellfish, gluten-free and vegetarian. It counts as one for a diner who copied it, too.
 - **Does "any item order" cover seats?** Here it covers both: the seats can be filled in any order, and so can the codes on a seat.
 - **Should the table's size last from one run to the next?** Here it doesn't, and nothing is saved.
+- **What if a mistake could be a mix-up, or just a forgotten change of mind?** The spec doesn't ask for the warning about mix-ups. Here it's left out whenever the diner once had what was typed (rule 8), so a real mix-up can go without one. The replay is shown either way.
 
 ## Rules that must always hold
 1. **A copy is the order as it stood.** "The same as hers" gives me what she had at that moment, and whatever either of us says later changes only the speaker's order.
@@ -13,6 +14,7 @@
 5. **Every error comes with the remark behind it,** in the words that I heard.
 6. **The drill is fair.** What the diners say is enough to write a perfect ticket, and none of it is on the screen while I type.
 7. **The next table follows how I did.** It only grows after a perfect ticket, and always has 2 to 8 seats.
+8. **I'm only told that I mixed up two diners if the talk bears it out.** "This changed X's order, and not Y's" appears exactly when one of them had copied the other, X then asked for just what I typed for Y, and Y never had that since they first spoke. It quotes the latest such remark. A change counts if X added it or took it back, even in the copy itself.
 
 ## Other rules
 - A diner's second order, or second copy, replaces all of their first. A switch of dish keeps their changes. They say which they mean.

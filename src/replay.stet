@@ -1,7 +1,7 @@
 // Finds the remarks behind a mistake. A remark is named by its position in the talk.
 import ./marking { Fault, Mistake }
 import ./menu { Dish }
-import ./talk { Remark, Request, Seat }
+import ./talk { Remark, Request, Seat, Talk }
 
 // What a request does to the part of the speaker's order that a fault is in.
 type Bearing = decides | takes_from(Seat) | leaves
@@ -145,17 +145,92 @@ pub fn trail(remarks: [Remark], mistake: Mistake) -> List<Size> {
   found
 }
 
+spec fn typed_part(fault: Fault, typed_dish: Dish?) -> Part {
+  match fault {
+    :wrong_dish => :dish(typed_dish)
+    :missed(_) => :has_change(false)
+    :unwanted(_) => :has_change(true)
+  }
+}
+
+// Whether one of the diner's own remarks left them with what the trainee typed.
+spec fn once_had(remarks: [Remark], mistake: Mistake, typed: Part) -> Bool {
+  any at, remark in remarks {
+    remark.seat == mistake.seat and part_after(remarks[..=at], mistake.seat, mistake.fault) == typed
+  }
+}
+
+// Whether another diner asks here for just what the trainee typed, once one of the two has copied
+// the other. A change counts only if it's added or taken back, and not as part of a whole order.
+spec fn is_lure(remarks: [Remark], at: Int, mistake: Mistake, typed: Part) -> Bool {
+  remark = remarks.get(at) else return false
+  remark.seat != mistake.seat
+    and stated(remark.request, mistake.fault) == typed
+    and (mistake.fault is :wrong_dish or remark.request is :amend(_) | :same_as(_, _))
+    and any earlier in remarks[..=at] {
+      earlier.request is :same_as(source, _)
+        and ((earlier.seat == remark.seat and source == mistake.seat)
+          or (earlier.seat == mistake.seat and source == remark.seat))
+    }
+}
+
 // Looks for the trap that the drill is about: two diners had the same order, one of them changed
 // it, and the trainee changed the other's. Returns the remark that made that change.
-pub fn mix_up(remarks: [Remark], mistake: Mistake, typed_dish: Dish?) -> Size? {
-  behind = trail(remarks, mistake)
-  for at, remark in reverse remarks {
-    if remark.seat == mistake.seat or behind.has(at) { continue }
-    were_alike = remarks[..=at].any(earlier => is_copy_between(earlier, remark.seat, mistake.seat))
+pub fn mix_up(heard: Talk, mistake: Mistake, typed_dish: Dish?) -> Size? {
+  spec typed = typed_part(mistake.fault, typed_dish)
+
+  // It's the latest lure, unless the diner's own remarks explain what was typed.
+  claim (result is none)
+    == (once_had(heard.remarks, mistake, typed)
+      or every at in 0..heard.remarks.size { not is_lure(heard.remarks, at, mistake, typed) })
+
+  claim if result is some(at) {
+    is_lure(heard.remarks, at, mistake, typed) and every later in at + 1..heard.remarks.size {
+      not is_lure(heard.remarks, later, mistake, typed)
+    }
+  }
+
+  // Nobody else is blamed for something that the diner had, at any time since they first spoke.
+  claim if result is not none {
+    every at in 0..heard.remarks.size {
+      if any remark in heard.remarks[..=at] { remark.seat == mistake.seat } {
+        part_after(heard.remarks[..=at], mistake.seat, mistake.fault) != typed
+      }
+    }
+  }
+
+  if was_once_right(heard, mistake, typed_dish) { return none }
+  for at, remark in reverse heard.remarks {
+    if remark.seat == mistake.seat { continue }
+    were_alike =
+      heard.remarks[..=at].any(earlier => is_copy_between(earlier, remark.seat, mistake.seat))
     if were_alike and asks_for(remark.request, mistake.fault, typed_dish) { return at }
   }
 
   none
+}
+
+// If the diner once had what was typed, the trainee need only have missed their change of mind.
+fn was_once_right(heard: Talk, mistake: Mistake, typed_dish: Dish?) -> Bool {
+  claim result == once_had(heard.remarks, mistake, typed_part(mistake.fault, typed_dish))
+
+  var so_far = Talk.new(heard.orders.size)
+  for at, remark in heard.remarks {
+    invariant identical(so_far.remarks, heard.remarks[..at])
+
+    so_far.hear(remark)
+    if remark.seat != mistake.seat { continue }
+    order = so_far.orders[remark.seat]
+    is_as_typed = match mistake.fault {
+      :wrong_dish => order.dish == typed_dish
+      :missed(change) => not order.changes.has(change)
+      :unwanted(change) => order.changes.has(change)
+    }
+
+    if is_as_typed { return true }
+  }
+
+  false
 }
 
 fn is_copy_between(remark: Remark, a: Seat, b: Seat) -> Bool {

@@ -171,7 +171,7 @@ fn complaint(mistake: Mistake, wanted: Order, typed: Order) -> Text {
 
 fn replay_of(guests: Party, mistake: Mistake, typed: [Order]) {
   for at in replay.trail(guests.talk.remarks, mistake) { quote(guests, at) }
-  trap = replay.mix_up(guests.talk.remarks, mistake, typed[mistake.seat].dish) else return
+  trap = replay.mix_up(guests.talk, mistake, typed[mistake.seat].dish) else return
   ui.label("")
   changed = guests.name_at(guests.lines[trap].seat)
   warning = "This changed {changed}'s order, and not {guests.name_at(mistake.seat)}'s:"

@@ -51,6 +51,17 @@ test "carrying a later change over to a copy is pointed out" {
   expect quoted(trainee, screen) == [0, 2, 4]
 }
 
+test "forgetting a cancellation isn't blamed on another diner who asked for the same" {
+  var trainee = Player.new(App.new(3, 334))
+  var screen = trainee.press("      so vg xc xn\rso vg xc xn\rso vg xn\r\r")
+  expect screen.contains("Mei (seat 2) didn't want XC extra chili")
+  for number in 1..=4 {
+    expect screen.contains("Mistake {number} of 4") and not screen.contains("This changed")
+    expect quoted(trainee, screen) == [4]
+    screen = trainee.press(down)
+  }
+}
+
 test "a replay that doesn't fit can be scrolled" {
   var trainee = at_sample_ticket(each((80, 12), (80, 17)))
   top = trainee.press("ph xe\rph np xe\r\r\r")
