@@ -18,7 +18,7 @@
 
 ## Other rules
 - A diner's second order, or second copy, replaces all of their first. A switch of dish keeps their changes. They say which they mean.
-- A diner never gives up a dietary request that they made themselves, and repeats it if they order again. One that they only copied, they may drop.
+- A diner never gives up a dietary request that they made themselves, and repeats it if they order again, unless they copy an order that has it. One that they only copied, they may drop.
 - A table of n seats makes n + n/2 + 1 remarks, rounded down. Diners order in no fixed seat order. There's always a copy with a change of mind after it, and somebody always eats.
 - The talk has no time limit, and there's no going back to an earlier remark.
 - A code that isn't on the menu, or a second dish on a seat, stops the ticket from being sent and costs nothing. A change that's typed twice counts once. Changes with no dish can be sent, and are marked.

@@ -9,16 +9,84 @@ const enough_changes = 3
 
 type Turn = first_order(Seat) | second_thought
 
+// Whether the request names this change as one that the speaker wants.
+spec fn asks_for(request: Request, change: Change) -> Bool {
+  match request {
+    :order(_, changes) => changes.has(change)
+    :same_as(_, some(:add(added))) | :amend(:add(added)) => added == change
+    else => false
+  }
+}
+
+// Whether everyone who has a dish also has each dietary change that they've asked for.
+spec fn meets_needs(remarks: [Remark]) -> Bool {
+  every remark in remarks {
+    every change: Change {
+      if change.is_dietary and asks_for(remark.request, change) {
+        talk.dish_after(remarks, remark.seat) is none
+          or talk.has_after(remarks, remark.seat, change)
+      }
+    }
+  }
+}
+
 type Writer {
   rng: Rng,
   talk: Talk,
   // The dietary change that each seat has asked for in their own words. They never give it up.
   needs: Map<Seat, Change> = Map(),
 }
+  claim every remark in @talk.remarks {
+    remark.seat < @talk.orders.size and every change: Change {
+      if change.is_dietary and asks_for(remark.request, change) {
+        @needs.get(remark.seat) == change
+      }
+    }
+  }
+
+  claim every seat, order in @talk.orders {
+    if @needs.get(seat) is some(need) {
+      need.is_dietary and (order.dish is none or order.changes.has(need))
+    }
+  }
+
+  claim every count in 0..=@talk.remarks.size { meets_needs(@talk.remarks[..count]) }
+
+// Whether the request leaves this seat with its dietary need, and doesn't add a second one.
+spec fn Writer.is_safe(self, seat: Seat, request: Request) -> Bool {
+  need: Change? = @needs.get(seat)
+  adds_no_other = every a: Change {
+    every b: Change {
+      if a.is_dietary
+          and b.is_dietary
+          and asks_for(request, a)
+          and (asks_for(request, b) or need == b) {
+        a == b
+      }
+    }
+  }
+
+  adds_no_other
+    and if need is some(kept) {
+      match request {
+        :order(_, changes) => changes.has(kept)
+        :same_as(source, tweak) => tweak == some(:add(kept))
+          or (tweak != some(:drop(kept)) and talk.has_after(@talk.remarks, source, kept))
+        :amend(tweak) => tweak != :drop(kept)
+        :switch_to(_) => talk.dish_after(@talk.remarks, seat) is not none
+        :cancel => true
+      }
+    }
+}
 
 // Everyone orders, in no particular order, and some change their minds. There's always a copy, and
 // a change of mind after it by one of the two diners.
 pub fn invent(size: TableSize, seed: u64) -> Talk {
+  claim result.orders.size == size
+
+  // At no point in the talk does anyone have food that they've said they can't eat.
+  claim every count in 0..=result.remarks.size { meets_needs(result.remarks[..count]) }
+
   var writer = Writer { rng: random.new(seed), talk: Talk.new(size) }
   sure_to_copy = writer.rng.between(1, size - 1)
   var ordered = List<Seat>()
@@ -56,6 +124,8 @@ fn seats_in_copies(heard: Talk) -> List<Seat> {
 }
 
 fn Writer.say(edit self, seat: Seat, request: Request) {
+  proved require @is_safe(seat, request)
+
   if request.dietary_need() is some(need) { @needs[seat] = need }
   @talk.hear(Remark { seat, request })
 }
@@ -75,6 +145,9 @@ fn Writer.think_again(edit self, seat: Seat) {
 }
 
 fn Writer.new_order(edit self, seat: Seat) -> Request {
+  claim @is_safe(seat, result)
+  claim identical(self, Writer { ..old self, rng: @rng })
+
   var changes = Set<Change>()
   if @needs.get(seat) is some(need) {
     _ = changes.add(need)
@@ -91,6 +164,9 @@ fn Writer.new_order(edit self, seat: Seat) -> Request {
 
 // If nobody else has anything different to copy, the diner orders from the menu.
 fn Writer.copied_order(edit self, seat: Seat) -> Request {
+  claim @is_safe(seat, result)
+  claim identical(self, Writer { ..old self, rng: @rng })
+
   sources = List.filled_by(@talk.orders.size, other => other).filter(other => {
     @talk.orders[other].dish is not none and @talk.orders[other].dish != @talk.orders[seat].dish
   })
@@ -106,6 +182,12 @@ fn Writer.copied_order(edit self, seat: Seat) -> Request {
 
 // Returns a tweak that makes a difference to this order.
 fn Writer.tweak(edit self, seat: Seat, order: Order) -> Tweak {
+  claim if @needs.get(seat) is some(kept) {
+    result != :drop(kept) and not (result is :add(added) and added.is_dietary)
+  }
+
+  claim identical(self, Writer { ..old self, rng: @rng })
+
   need: Change? = @needs.get(seat)
   droppable = order.changes.keys().filter(change => some(change) != need)
   is_full = order.changes.size >= enough_changes

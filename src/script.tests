@@ -31,13 +31,16 @@ test "every table has a change of mind after a copy" (size: TableSize, seed: u64
   })
 }
 
-test "nobody ends up with food that they said they can't eat" {
+test "nobody ever has food that they said they can't eat" {
+  size = each(2..=8)
   for seed in 0..500 {
-    heard = invent(8, u64(seed))
-    for remark in heard.remarks {
-      need = remark.request.dietary_need() else continue
-      order = heard.orders[remark.seat]
-      expect order == Order {} or order.changes.has(need)
+    var so_far = Talk.new(size), needs = List<(Seat, Change)>()
+    for remark in invent(size, u64(seed)).remarks {
+      so_far.hear(remark)
+      if remark.request.dietary_need() is some(need) { needs.push((remark.seat, need)) }
+      for (seat, need) in needs {
+        expect so_far.orders[seat] == Order {} or so_far.orders[seat].changes.has(need)
+      }
     }
   }
 }
