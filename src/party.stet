@@ -30,14 +30,30 @@ pub table Diner | title: Str | possessive: Str {
 // `nods_at` says who is meant by "hers".
 pub data Line { seat: Seat, nods_at: Seat?, words: Text }
 
-// `diners` is by seat, and `lines` has one for each remark of the talk.
+// Whether the line is by the remark's speaker, with a nod at just the diner who's copied.
+spec fn is_line_for(remark: Remark, line: Line) -> Bool {
+  line.seat == remark.seat
+    and if remark.request is :same_as(source, _) {
+      line.nods_at == source
+    } else {
+      line.nods_at is none
+    }
+}
+
 pub type Party {
   pub readonly diners: List<Diner>,
   pub readonly talk: Talk,
   pub readonly lines: List<Line>,
 }
+  // `diners` is by seat, and `lines` has one for each remark of the talk.
+  claim @diners.size == @talk.orders.size and @lines.size == @talk.remarks.size
+  claim every at, line in @lines { is_line_for(@talk.remarks[at], line) }
+  // The replays rely on this.
+  claim @talk.is_complete()
 
 pub fn Party.invent(size: TableSize, edit rng: Rng) -> Party {
+  claim result.diners.size == size
+
   diners = rng.sample(Diner.all, size)
   heard = script.invent(size, rng.next())
   Party.new(diners, heard, edit rng)
@@ -46,6 +62,7 @@ pub fn Party.invent(size: TableSize, edit rng: Rng) -> Party {
 // The words are chosen once, so a replay is word for word.
 pub fn Party.new(take diners: List<Diner>, take heard: Talk, edit rng: Rng) -> Party {
   require diners.size == heard.orders.size
+  proved require heard.is_complete()
 
   var lines = List<Line>(), so_far = Talk.new(diners.size)
   for remark in heard.remarks {

@@ -1,6 +1,6 @@
 // Finds the remarks behind a mistake. A remark is named by its position in the talk.
 import ./marking { Fault, Mistake }
-import ./menu { Dish }
+import ./menu { Dish, Order }
 import ./talk { Remark, Request, Seat, Talk }
 
 // What a request does to the part of the speaker's order that a fault is in.
@@ -26,6 +26,13 @@ fn is_about(tweak: talk.Tweak, fault: Fault) -> Bool {
 
 // The part of an order that a fault is in: the dish, or whether it has one change.
 spec type Part = dish(Dish?) | has_change(Bool)
+
+spec fn part_of(order: Order, fault: Fault) -> Part {
+  match fault {
+    :wrong_dish => :dish(order.dish)
+    :missed(change) | :unwanted(change) => :has_change(order.changes.has(change))
+  }
+}
 
 spec fn part_after(remarks: [Remark], seat: Seat, fault: Fault) -> Part {
   match fault {
@@ -143,6 +150,14 @@ pub fn trail(remarks: [Remark], mistake: Mistake) -> List<Size> {
   }
 
   found
+}
+
+// After a complete talk, any mistake at all has a replay, and that begins with the right answer.
+pub proof fn every_mistake_is_explained(heard: Talk, mistake: Mistake) {
+  require heard.is_complete() and mistake.seat < heard.orders.size
+  claim trail(heard.remarks, mistake).first() is some(first)
+    and stated(heard.remarks[first].request, mistake.fault)
+      == some(part_of(heard.orders[mistake.seat], mistake.fault))
 }
 
 spec fn typed_part(fault: Fault, typed_dish: Dish?) -> Part {

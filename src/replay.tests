@@ -1,6 +1,5 @@
 import ./difficulty { TableSize }
 import ./helpers { AnyRequest, SmallSeat, any_talk, orders, talk_of }
-import ./menu { Order }
 import ./script
 
 fn sample() -> Talk {

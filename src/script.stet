@@ -51,6 +51,19 @@ type Writer {
   }
 
   claim every count in 0..=@talk.remarks.size { meets_needs(@talk.remarks[..count]) }
+  claim talk.copies_have_sources(@talk.remarks)
+  claim every seat, order in @talk.orders {
+    order.dish is none or talk.has_ordered(@talk.remarks, seat)
+  }
+
+// Whether the order that the request copies or changes is there.
+spec fn Writer.makes_sense(self, seat: Seat, request: Request) -> Bool {
+  match request {
+    :order(_, _) => true
+    :same_as(source, _) => talk.dish_after(@talk.remarks, source) is not none
+    :amend(_) | :switch_to(_) | :cancel => talk.dish_after(@talk.remarks, seat) is not none
+  }
+}
 
 // Whether the request leaves this seat with its dietary need, and doesn't add a second one.
 spec fn Writer.is_safe(self, seat: Seat, request: Request) -> Bool {
@@ -73,8 +86,7 @@ spec fn Writer.is_safe(self, seat: Seat, request: Request) -> Bool {
         :same_as(source, tweak) => tweak == some(:add(kept))
           or (tweak != some(:drop(kept)) and talk.has_after(@talk.remarks, source, kept))
         :amend(tweak) => tweak != :drop(kept)
-        :switch_to(_) => talk.dish_after(@talk.remarks, seat) is not none
-        :cancel => true
+        :switch_to(_) | :cancel => true
       }
     }
 }
@@ -82,7 +94,7 @@ spec fn Writer.is_safe(self, seat: Seat, request: Request) -> Bool {
 // Everyone orders, in no particular order, and some change their minds. There's always a copy, and
 // a change of mind after it by one of the two diners.
 pub fn invent(size: TableSize, seed: u64) -> Talk {
-  claim result.orders.size == size
+  claim result.orders.size == size and result.is_complete()
 
   // At no point in the talk does anyone have food that they've said they can't eat.
   claim every count in 0..=result.remarks.size { meets_needs(result.remarks[..count]) }
@@ -90,7 +102,13 @@ pub fn invent(size: TableSize, seed: u64) -> Talk {
   var writer = Writer { rng: random.new(seed), talk: Talk.new(size) }
   sure_to_copy = writer.rng.between(1, size - 1)
   var ordered = List<Seat>()
-  for turn in writer.plan_turns(size) {
+  turns = writer.plan_turns(size)
+  for at, turn in turns {
+    invariant writer.talk.orders.size == size
+    invariant every done in turns[..at] {
+      if done is :first_order(seat) { talk.has_ordered(writer.talk.remarks, seat) }
+    }
+
     match turn {
       :first_order(seat) => {
         copies = ordered.size == sure_to_copy or writer.rng.chance(0.3)
@@ -108,6 +126,9 @@ pub fn invent(size: TableSize, seed: u64) -> Talk {
 // Second thoughts can come before the last diner has ordered, so that some copies are of orders
 // that have already changed.
 fn Writer.plan_turns(edit self, size: TableSize) -> List<Turn> {
+  claim every seat in 0..size { result.has(:first_order(seat)) }
+  claim identical(self, Writer { ..old self, rng: @rng })
+
   var turns = List.filled_by(size, seat => Turn.first_order(seat))
   @rng.shuffle(edit turns)
   for _ in 0..size / 2 { turns.insert(@rng.between(2, turns.size), :second_thought) }
@@ -124,7 +145,7 @@ fn seats_in_copies(heard: Talk) -> List<Seat> {
 }
 
 fn Writer.say(edit self, seat: Seat, request: Request) {
-  proved require @is_safe(seat, request)
+  proved require @makes_sense(seat, request) and @is_safe(seat, request)
 
   if request.dietary_need() is some(need) { @needs[seat] = need }
   @talk.hear(Remark { seat, request })
@@ -145,7 +166,8 @@ fn Writer.think_again(edit self, seat: Seat) {
 }
 
 fn Writer.new_order(edit self, seat: Seat) -> Request {
-  claim @is_safe(seat, result)
+  claim result is :order(_, _) | :same_as(_, _)
+  claim @makes_sense(seat, result) and @is_safe(seat, result)
   claim identical(self, Writer { ..old self, rng: @rng })
 
   var changes = Set<Change>()
@@ -164,7 +186,8 @@ fn Writer.new_order(edit self, seat: Seat) -> Request {
 
 // If nobody else has anything different to copy, the diner orders from the menu.
 fn Writer.copied_order(edit self, seat: Seat) -> Request {
-  claim @is_safe(seat, result)
+  claim result is :order(_, _) | :same_as(_, _)
+  claim @makes_sense(seat, result) and @is_safe(seat, result)
   claim identical(self, Writer { ..old self, rng: @rng })
 
   sources = List.filled_by(@talk.orders.size, other => other).filter(other => {

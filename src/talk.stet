@@ -70,6 +70,24 @@ pub type Talk {
     }
   }
 
+pub spec fn has_ordered(remarks: [Remark], seat: Seat) -> Bool {
+  any remark in remarks {
+    remark.seat == seat and remark.request is :order(_, _) | :same_as(_, _)
+  }
+}
+
+// Whether nobody copies a diner who hasn't ordered yet.
+pub spec fn copies_have_sources(remarks: [Remark]) -> Bool {
+  every at, remark in remarks {
+    if remark.request is :same_as(source, _) { has_ordered(remarks[..at], source) }
+  }
+}
+
+// Whether the talk leaves nothing about any seat unsaid.
+pub spec fn Talk.is_complete(self) -> Bool {
+  copies_have_sources(@remarks) and every seat in 0..@orders.size { has_ordered(@remarks, seat) }
+}
+
 pub fn Talk.new(seats: Size) -> Talk {
   claim result.remarks.is_empty() and result.orders.size == seats
   claim every order in result.orders { order.dish is none and order.changes.is_empty() }
