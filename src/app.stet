@@ -19,14 +19,15 @@ pub table Page | title: Str {
   whole_talk   | "Whole talk"
 }
 
-pub data Review {
-  typed: List<Order>,
-  mistakes: List<Mistake>,
-  score: Score,
-  next_size: TableSize,
-  page: Page = :mistakes,
+// A screen can turn the pages, but can't change the marks.
+pub type Review {
+  pub readonly typed: List<Order>,
+  pub readonly mistakes: List<Mistake>,
+  pub readonly score: Score,
+  pub readonly next_size: TableSize,
+  pub page: Page = :mistakes,
   // The mistake that's being replayed.
-  selected: Size = 0,
+  pub selected: Size = 0,
 }
 
 // The sum of the tickets that have been sent.
@@ -45,22 +46,40 @@ fn Shift.add(edit self, mistakes: [Mistake], score: Score) {
   @score.changes.add(score.changes)
 }
 
-pub data App {
+// Only this module can change the table or the totals.
+pub type App {
   rng: Rng,
-  party: Party,
-  table_number: Int = 1,
-  stage: Stage = :welcome,
-  shift: Shift = Shift {},
+  pub readonly party: Party,
+  pub readonly table_number: Int = 1,
+  pub stage: Stage = :welcome,
+  pub readonly shift: Shift = Shift {},
 }
 
 pub fn App.new(size: TableSize, seed: u64) -> App {
+  claim result.party.diners.size == size
+
   var rng = random.new(seed)
   first = Party.invent(size, edit rng)
-  App { rng, party: first }
+  App.starting_with(first, rng)
 }
+
+pub fn App.starting_with(take first: Party, take rng: Rng) -> App { App { rng, party: first } }
 
 // The talk only goes forward, as it does at a real table.
 pub fn App.hear_next(edit self) {
+  claim identical(self, App { ..old self, stage: @stage })
+
+  // No remark is skipped, and the ticket starts blank.
+  claim match old @stage {
+    :welcome => @stage is :listening(0)
+    :listening(at) if at + 1 < @party.talk.remarks.size =>
+      @stage is :listening(next) and next == at + 1
+    :listening(_) => @stage is :writing(draft)
+      and draft.lines.size == @party.diners.size
+      and every line in draft.lines { line == "" }
+    :writing(_) | :reviewing(_) => identical(@stage, old @stage)
+  }
+
   match @stage {
     :welcome => @stage = :listening(0)
     :listening(at) if at + 1 < @party.lines.size => @stage = :listening(at + 1)
@@ -71,6 +90,32 @@ pub fn App.hear_next(edit self) {
 
 // A ticket with a slip in it stays with the trainee, and isn't marked.
 pub fn App.send_ticket(edit self) {
+  claim identical(self, App { ..old self, stage: @stage, shift: @shift })
+  claim if old @stage is not :writing(_) { identical(self, old self) }
+
+  // What was typed is marked against this table's orders, and those marks size the next table.
+  claim if old @stage is :writing(draft) and draft.orders() returns sent {
+    @stage is :reviewing(review)
+      and review.typed == sent
+      and review.mistakes == marking.mistakes(@party.talk.orders, sent)
+      and review.score == marking.score(@party.talk.orders, sent)
+      and review.next_size == difficulty.next_size(@party.diners.size, review.mistakes)
+      and review.selected == 0
+      and @shift.tickets == old @shift.tickets + 1
+  }
+
+  // A slip costs nothing, and loses nothing that was typed.
+  claim if old @stage is :writing(draft) and draft.orders() fails {
+    @stage is :writing(kept) and kept.lines == draft.lines and @shift == old @shift
+  }
+
+  // The table never grows unless every seat got just what it wanted.
+  claim if old @stage is :writing(_)
+      and @stage is :reviewing(review)
+      and review.next_size > @party.diners.size {
+    review.typed == @party.talk.orders
+  }
+
   :writing(draft) = edit @stage else return
   typed = draft.orders() catch _ {
     draft.was_refused = true
@@ -87,6 +132,13 @@ pub fn App.send_ticket(edit self) {
 }
 
 pub fn App.next_table(edit self) {
+  // The next table has the size that the review gave, and is heard from its first remark.
+  claim if old @stage is :reviewing(review) {
+    @party.diners.size == review.next_size and @stage is :listening(0) and @shift == old @shift
+  } else {
+    identical(self, old self)
+  }
+
   :reviewing(review) = @stage else return
   @party = Party.invent(review.next_size, edit @rng)
   @table_number += 1

@@ -24,7 +24,7 @@ pub fn at_sample_ticket(size: (Int, Int) = (80, 24)) -> Player {
 
   var rng = random.new(1)
   guests = Party.new([:mei, :omar, :sam], heard, edit rng)
-  var trainee = Player.new(App { rng, party: guests }, size)
+  var trainee = Player.new(App.starting_with(guests, rng), size)
   _ = trainee.press(" ".repeat(6))
   trainee
 }

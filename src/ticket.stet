@@ -9,7 +9,15 @@ pub fn Draft.blank(seats: Size) -> Draft { Draft { lines: List.filled(seats, Tex
 
 pub fn Draft.first_slip(self) -> Seat? { @lines.find_where(line => not is_readable(line)) }
 
-pub fn Draft.orders(self) -> List<Order> { @lines.map(line => read_line(line)) }
+pub fn Draft.orders(self) -> List<Order> {
+  // Each seat gets what's on its own line, and only a slip stops the ticket.
+  claim fails == any line in @lines { read_line(line) fails }
+  claim if succeeds {
+    result.size == @lines.size and every seat, line in @lines { result[seat] == read_line(line) }
+  }
+
+  @lines.map(line => read_line(line))
+}
 
 fn is_readable(line: Str) -> Bool {
   _ = read_line(line) catch _ { return false }

@@ -71,6 +71,24 @@ test "a poor ticket shrinks the next table, and is counted once" {
   expect shift.score.summary() == "Dishes 1/3 · Changes 0/3"
 }
 
+test "the next table has the size that the review announced" {
+  seats = each(2..=8)
+  (wrong_seats, step) = each((0, 1), (1, 0), (2, -1))
+  var trainee = Player.new(App.new(seats, 1))
+  lines = trainee.state.party.talk.orders.map(order => order.shorthand())
+  _ = trainee.press(" ".repeat(trainee.state.party.lines.size + 1))
+  for seat, line in lines {
+    spoiled = if line.contains("NG") { line.replace("NG", "") } else { line + " NG" }
+    _ = trainee.press("{if seat < wrong_seats { spoiled } else { line }}\r")
+  }
+
+  next = (seats + step).clamp(2, 8)
+  verb = if next > seats { "grows to" } else if next < seats { "shrinks to" } else { "stays at" }
+  expect trainee.press("\r").contains("The next table {verb} {next} seats.")
+  screen = trainee.press("n")
+  expect screen.contains("Table 2 · {next} seats") and screen.contains("Remark 1 of")
+}
+
 table Keys     | bytes: Str {
   space        | " "
   rest_of_talk | "              "
