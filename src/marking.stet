@@ -101,11 +101,27 @@ pub fn Score.summary(self) -> Text {
 pub fn score(wanted: [Order], typed: [Order]) -> Score {
   require typed.size == wanted.size
 
+  // The score for dishes looks only at the dishes, and that for changes only at the changes.
+  spec seats = range_list(0, wanted.size)
+  claim result.dishes.total == wanted.size
+  claim result.dishes.right == seats.count(seat => typed[seat].dish == wanted[seat].dish)
+  claim result.changes.right == seats.sum(
+    seat => Change.all.count(
+      change => wanted[seat].changes.has(change) and typed[seat].changes.has(change)
+    )
+  )
+  claim result.changes.total == seats.sum(
+    seat => Change.all.count(
+      change => wanted[seat].changes.has(change) or typed[seat].changes.has(change)
+    )
+  )
+
   var total = Score {}
   for seat, order in wanted {
     total.dishes.count(typed[seat].dish == order.dish)
-    for change in order.changes.union(typed[seat].changes) {
-      total.changes.count(order.changes.has(change) and typed[seat].changes.has(change))
+    for change in Change.all {
+      (is_wanted, is_typed) = (order.changes.has(change), typed[seat].changes.has(change))
+      if is_wanted or is_typed { total.changes.count(is_wanted and is_typed) }
     }
   }
 
