@@ -1,6 +1,7 @@
 // Plays the drill on a screen with no terminal.
 import random
 import extra/term_ui as ui
+import extra/tui { Frame }
 import ./app { App }
 import ./party { Party }
 import ./helpers { orders, talk_of }
@@ -29,11 +30,13 @@ pub fn at_sample_ticket(size: (Int, Int) = (80, 24)) -> Player {
   trainee
 }
 
-// Returns the text on the screen after these keys.
-pub fn Player.press(edit self, keys: Str) -> Text {
+pub fn Player.frame_after(edit self, keys: Str) -> Frame {
   @session.send_keys(keys)
-  @session.render((edit provider) => with ui.View = edit provider { view.show(edit @state) }).text()
+  @session.render((edit provider) => with ui.View = edit provider { view.show(edit @state) })
 }
+
+// Returns the text on the screen after these keys.
+pub fn Player.press(edit self, keys: Str) -> Text { @frame_after(keys).text() }
 
 // Returns a screen as one line without its borders and scroll bars, so that wrapped words can be
 // searched for.

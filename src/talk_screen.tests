@@ -1,0 +1,61 @@
+import ./app { App }
+import ./player { Player }
+
+// The picture is the six rows around the table's top edge.
+fn picture_top(frame: Frame) -> Size {
+  edge = frame.text().lines().find_where(row => row.contains("╭─")) else panic("there's no picture")
+  edge - 1
+}
+
+// Returns each piece of the picture's text that's drawn in a style that passes the test.
+fn styled(frame: Frame, passes: fn(Style) -> Bool) -> List<Text> {
+  top = picture_top(frame)
+  var found = List<Text>()
+  for row in frame.runs()[top..top + 6] {
+    for run in row {
+      if passes(run.style) { found.push(run.text.trim()) }
+    }
+  }
+
+  found
+}
+
+test "each name is by its own seat number, clockwise from the top left" {
+  seats = each(2..=8)
+  var trainee = Player.new(App.new(seats, 1), each((80, 24), (64, 20)))
+  frame = trainee.frame_after(" ")
+  rows = frame.text().lines()
+  far_side = rows[picture_top(frame)].words().list()
+  near_side = rows[picture_top(frame) + 5].words().list()
+  clockwise = far_side.chunks(2).map(place => place.join(" "))
+    + near_side.chunks(2).map(place => place.join(" ")).reversed()
+
+  diners = trainee.state.party.diners
+  expect clockwise == List.filled_by(seats, seat => "{seat + 1} {diners[seat].title}")
+}
+
+test "the speaker is lit up, the diner who's copied is underlined, and nobody else is either" {
+  var trainee = Player.new(App.new(each(2..=8), u64(each(0..3))), each((80, 24), (64, 20)))
+  guests = copy trainee.state.party
+  places = List.filled_by(guests.diners.size, seat => "{seat + 1} {guests.diners[seat].title}")
+  for remark in guests.talk.remarks {
+    frame = trainee.frame_after(" ")
+    copied: List<Text> = if remark.request is :same_as(source, _) { [places[source]] } else { [] }
+    expect styled(frame, style => style.reverse) == [places[remark.seat]]
+    expect styled(frame, style => style.underline) == copied
+  }
+}
+
+test "an odd table has a bowl in front of each diner, and none at the empty place" {
+  var trainee = Player.new(App.new(3, 334))
+  frame = trainee.frame_after(" ")
+  top = picture_top(frame)
+  expect frame.text().lines()[top..top + 6].map(row => row[27..].trim_end()) == [
+    "    1 Priya      2 Mei",
+    "╭────────────────────────╮",
+    "│   ╰──╯//      ╰──╯//   │",
+    "│               ╰──╯//   │",
+    "╰────────────────────────╯",
+    "                3 Chidi",
+  ]
+}
