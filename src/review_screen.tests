@@ -4,6 +4,7 @@ import ./player { Player, at_sample_ticket, unwrapped }
 
 const up = "\x1b[A"
 const down = "\x1b[B"
+const left = "\x1b[D"
 const right = "\x1b[C"
 const page_up = "\x1b[5~"
 const page_down = "\x1b[6~"
@@ -20,6 +21,7 @@ test "a perfect ticket has nothing to replay" {
   var trainee = at_sample_ticket()
   screen = trainee.press("ph xe\rra np xe\r\r\r")
   expect screen.contains("A perfect ticket!") and not screen.contains("Replay")
+  expect trainee.press(left).contains("None at all.")
 }
 
 test "the missed dietary request is first, and each mistake replays its own remarks" {
@@ -183,4 +185,28 @@ test "the keys go back as well as on, and stop at the first mistake and the last
   expect last.contains("Mistake 2 of 2") and trainee.press(down) == last
   expect trainee.press(page_down) != last and trainee.press(page_up) == last
   expect trainee.press(up) == first
+}
+
+test "either layout shows the mistakes in their proved order, each with just its own remarks" (
+  seed: u64,
+  sent: [Order; 3],
+  is_narrow: Bool,
+) {
+  var trainee = Player.new(App.new(3, seed), (if is_narrow { 40 } else { 80 }, 40))
+  guests = copy trainee.state.party
+  keys = sent.map(order => order.shorthand() + "\r").join("")
+  var screen = unwrapped(trainee.press("      {keys}\r"))
+  for mistake in marking.mistakes(guests.talk.orders, sent) {
+    what = complaint(mistake, guests.talk.orders[mistake.seat], sent[mistake.seat])
+    row = "{widgets.diner_at(guests, mistake.seat)} {what}"
+    expect screen.contains(row) and screen.contains("DIETARY {row}") == mistake.is_missed_dietary()
+
+    var behind = replay.trail(guests.talk.remarks, mistake)
+    trap = replay.mix_up(guests.talk, mistake, sent[mistake.seat].dish)
+    if trap is some(at) { behind.push(at) }
+    shown = screen.split_text("Remark ").filter_map(part => part.cut(':').0.to_int())
+    expect shown == behind.map(at => at + 1)
+    expect screen.contains("This changed") == (trap is not none)
+    screen = unwrapped(trainee.press(down))
+  }
 }

@@ -1,6 +1,9 @@
+import random
 import ./listener { Note, listen }
 import ./menu { Change, Dish }
+import ./party { Party }
 import ./player { Player, unwrapped }
+import ./script
 
 test "the first screen gives the rules and every code" {
   var trainee = Player.new(App.new(3, 1))
@@ -113,4 +116,19 @@ test "no keys break it, on a screen of any size" (steps: List<Keys>, columns: u8
   _ = trainee.press(Keys.rest_of_talk.bytes.repeat(steps.size % 2))
   for keys in steps.first_items(30) { _ = trainee.press(keys.bytes) }
   expect not trainee.session.has_quit()
+}
+
+test "whatever is pressed, the ticket's screen is the same after two different talks" (
+  steps: List<Keys>,
+  seed: u64,
+) {
+  var one = player.at_sample_ticket(), rng = random.new(seed)
+  guests = Party.new(one.state.party.diners, script.invent(3, seed), edit rng)
+  var other = Player.new(App.starting_with(guests, rng))
+  _ = other.press(" ".repeat(6))
+  for keys in steps.first_items(30) {
+    (seen, seen_by_other) = (one.press(keys.bytes), other.press(keys.bytes))
+    if one.state.stage is :reviewing(_) { return }
+    expect seen == seen_by_other
+  }
 }
