@@ -19,17 +19,29 @@ Esc quits at any time.
 A perfect ticket adds a seat, up to eight. A missed dietary request, or mistakes on more than one seat, takes one away, down to two. Otherwise the size stays.
 
 ## What's proved
-- A remark changes only the speaker's order, and in just the way that it asks. A copy is the other order as it stood at that moment.
+The proofs are about the drill's state, and stop where it meets words, keys and the screen. They cover the calls that return, so they don't rule out a crash.
+
+- A remark changes only the speaker's order, and in just the way that it asks. A copy is the other order as it stood at that moment. A table's orders are always what its remarks add up to.
+- At every table, everyone orders, and nobody copies a diner who hasn't. At no point does a diner have a dish without a dietary change that they asked for themselves.
+- Each line of the talk has the right speaker, and a nod at just the diner who's copied. Its wording is only tested.
 - The order of a seat's items makes no difference. Turning typed text into those items is only tested.
-- Marking finds every wrong dish, missed change and unwanted change, and nothing else. A ticket has no mistakes exactly when it matches the orders.
+- Sending a ticket marks each seat's line against that seat's order at this table. A ticket with a slip isn't marked, keeps its lines and costs nothing.
+- Marking finds every wrong dish, missed change and unwanted change, and nothing else. A ticket has no mistakes exactly when it matches the orders. Its score counts dishes and changes separately.
 - Marking lists every missed dietary request before any other mistake. Which changes are dietary is only tested.
-- Given a ticket's mistakes, the next size follows the rule above.
+- Every mistake has a replay. It's the remark that states the right answer, then each copy that carried that answer to the seat, and no other remark.
+- A remark is picked for the warning "This changed X's order, and not Y's" exactly when rule 8 in NOTES.md says so, and never for something that Y had since they first spoke.
+- The review's next size follows the rule above, and the next table has that size.
 
 ## What's only tested
 - The diners' words are enough for a perfect ticket. A listener that shares no code with the drill reads the screen and plays from two seats to eight.
-- Every mistake has a replay, and the replayed remarks alone give the right answer.
-- The invented remarks make sense, and nobody loses a dietary request that they made.
-- The scores, the screens and the keys, including that the screen shows the mistakes in their proved order.
+- Each invented remark changes its speaker's order, and there's always a copy with a change of mind after it.
+- The review shows the mistakes in their proved order, each with its own replay and warning, and announces the proved size. Replays can be read in full on screens from 30 by 12 to 100 by 30.
+- The ticket's screen gives nothing of the talk away.
+- The picture puts each name by its seat number, and lights up the speaker and the diner who's nodded at.
+- The keys, the rest of the screens, the shift's totals, the options and the exit codes.
+
+## What's checked as it runs
+A remark has to name seats that are at the table, a ticket has to have a line for each seat, and an invented diner has to have something to choose from. Only a bug could break these, and the drill would then panic.
 
 ## Where things are
 | In src/ | |
