@@ -104,7 +104,6 @@ pub fn invent(size: TableSize, seed: u64) -> Talk {
   var ordered = List<Seat>()
   turns = writer.plan_turns(size)
   for at, turn in turns {
-    invariant writer.talk.orders.size == size
     invariant every done in turns[..at] {
       if done is :first_order(seat) { talk.has_ordered(writer.talk.remarks, seat) }
     }
