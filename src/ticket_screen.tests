@@ -39,3 +39,9 @@ test "the largest ticket fits with the whole menu, and without the talk" {
   expect screen.contains("Send to the kitchen") and screen.contains("CM chow mein")
   for line in trainee.state.party.lines { expect not screen.contains(line.words) }
 }
+
+test "a code that's typed after the last seat neither sends the ticket nor skips its review" {
+  var trainee = at_sample_ticket()
+  expect trainee.press("ph xe\rra xe\r\r np").contains("Kitchen ticket")
+  expect trainee.press("2 np\r\r\r").contains("A perfect ticket!")
+}
