@@ -45,3 +45,9 @@ test "a code that's typed after the last seat neither sends the ticket nor skips
   expect trainee.press("ph xe\rra xe\r\r np").contains("Kitchen ticket")
   expect trainee.press("2 np\r\r\r").contains("A perfect ticket!")
 }
+
+test "nothing that's typed sends the ticket, wherever the focus is" {
+  var trainee = at_sample_ticket()
+  _ = trainee.press("\t".repeat(each(0..=3)) + "{Char(u8(each(32..127)))}")
+  expect trainee.state.stage is :writing(_)
+}
