@@ -30,6 +30,9 @@ pub fn show(diners: [Diner], edit draft: Draft) -> Bool {
   })
 
   move_between_seats(diners.size)
+
+  // A space between codes would press the button, and the n of "np" would then skip the review.
+  ui.intercept_keys(event => event is :key(:char(' '), _) and ui.has_focus(send_button))
   is_sent
 }
 
