@@ -7,6 +7,8 @@ import ./party { Party }
 import ./helpers { orders, talk_of }
 import ./view
 
+pub const page_down = "\x1b[6~"
+
 pub data Player { state: App, session: ui.Session }
 
 pub fn Player.new(take state: App, size: (Int, Int) = (80, 24)) -> Player {
@@ -37,6 +39,23 @@ pub fn Player.frame_after(edit self, keys: Str) -> Frame {
 
 // Returns the text on the screen after these keys.
 pub fn Player.press(edit self, keys: Str) -> Text { @frame_after(keys).text() }
+
+// Pages down until all of `text` has been seen, in order. Each word has to be on a screen with the
+// one before it, so no row can have been skipped or cut short.
+pub fn Player.can_read(edit self, text: Str) -> Bool {
+  words = text.words().list()
+  var seen = 1, screen = @press("")
+  loop {
+    while unwrapped(screen).contains("{words[seen - 1]} {words[seen]}") {
+      seen += 1
+      if seen == words.size { return true }
+    }
+
+    next = @press(page_down)
+    if next == screen { return false }
+    screen = next
+  }
+}
 
 // Returns a screen as one line without its borders and scroll bars, so that wrapped words can be
 // searched for.

@@ -1,13 +1,12 @@
 import ./app { App }
 import ./difficulty { TableSize }
-import ./player { Player, at_sample_ticket, unwrapped }
+import ./player { Player, at_sample_ticket, page_down, unwrapped }
 
 const up = "\x1b[A"
 const down = "\x1b[B"
 const left = "\x1b[D"
 const right = "\x1b[C"
 const page_up = "\x1b[5~"
-const page_down = "\x1b[6~"
 
 // Returns the positions of the remarks that are quoted on the screen.
 fn quoted(trainee: Player, screen: Str) -> List<Int> {
@@ -108,23 +107,6 @@ fn after_blank_ticket(seats: TableSize, seed: u64, size: (Int, Int)) -> Player {
   trainee
 }
 
-// Pages down until all of `text` has been seen, in order. Each word has to be on a screen with the
-// one before it, so no row can have been skipped or cut short.
-fn can_read(edit trainee: Player, text: Str) -> Bool {
-  words = text.words().list()
-  var seen = 1, screen = trainee.press("")
-  loop {
-    while unwrapped(screen).contains("{words[seen - 1]} {words[seen]}") {
-      seen += 1
-      if seen == words.size { return true }
-    }
-
-    next = trainee.press(page_down)
-    if next == screen { return false }
-    screen = next
-  }
-}
-
 // The first words of a replay are there at once, and the rest of it can be scrolled to.
 fn expect_readable_replays(edit trainee: Player, most: Size) {
   guests = copy trainee.state.party
@@ -137,7 +119,7 @@ fn expect_readable_replays(edit trainee: Player, most: Size) {
     for at in behind {
       line = guests.lines[at]
       quotation = "Remark {at + 1}: {widgets.attribution(guests, line)} “{line.words}”"
-      expect can_read(edit trainee, quotation)
+      expect trainee.can_read(quotation)
     }
 
     screen = trainee.press(down)
@@ -172,8 +154,8 @@ test "a small screen has the whole mistake, the warning, the score and the next 
   screen = unwrapped(trainee.press("ph xe\rph np xe\r\r\r"))
   summary = "Dishes 2/3 · Changes 3/3 · The next table stays at 3 seats."
   expect screen.contains("Omar (seat 2) wanted RA ramen, but you sent PH pho")
-  expect can_read(edit trainee, "This changed Mei's order, and not Omar's: Remark 5")
-  expect can_read(edit trainee, summary)
+  expect trainee.can_read("This changed Mei's order, and not Omar's: Remark 5")
+  expect trainee.can_read(summary)
   expect unwrapped(trainee.press(right)).contains(summary)
 }
 

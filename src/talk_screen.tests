@@ -1,5 +1,5 @@
 import ./app { App }
-import ./player { Player }
+import ./player { Player, unwrapped }
 
 // The picture is the six rows around the table's top edge.
 fn picture_top(frame: Frame) -> Size {
@@ -58,4 +58,15 @@ test "an odd table has a bowl in front of each diner, and none at the empty plac
     "╰────────────────────────╯",
     "                3 Chidi",
   ]
+}
+
+test "a long last remark is whole on a screen of 30 by 12" {
+  var trainee = Player.new(App.new(8, 22), (30, 12))
+  expect unwrapped(trainee.press(" ".repeat(13))).contains("gluten-free. I have celiac disease.”")
+}
+
+test "the end of a remark can be reached on a screen that's too small for it" {
+  var trainee = Player.new(App.new(3, 1), (24, 8))
+  _ = trainee.press(" ")
+  expect trainee.can_read("“Could I get the ramen, with extra noodles?”")
 }
