@@ -1,4 +1,5 @@
 import ./app { App }
+import ./difficulty { TableSize }
 import ./player { Player, unwrapped }
 
 // The picture is the six rows around the table's top edge.
@@ -69,4 +70,22 @@ test "the end of a remark can be reached on a screen that's too small for it" {
   var trainee = Player.new(App.new(3, 1), (24, 8))
   _ = trainee.press(" ")
   expect trainee.can_read("“Could I get the ramen, with extra noodles?”")
+}
+
+type Columns = Int where 20 <= it <= 100
+type Rows = Int where 6 <= it <= 30
+
+test "every word of every remark can be read, at any table, on any screen from 20 by 6" (
+  seats: TableSize,
+  seed: u64,
+  columns: Columns,
+  rows: Rows,
+) {
+  var trainee = Player.new(App.new(seats, seed), (columns, rows))
+  guests = copy trainee.state.party
+  for line in guests.lines {
+    _ = trainee.press(" ")
+    expect trainee.can_read(widgets.attribution(guests, line))
+    expect trainee.can_read("“{line.words}”")
+  }
 }
