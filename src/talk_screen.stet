@@ -16,24 +16,44 @@ const nodded_at = Style { color: :cyan, bold: true, underline: true }
 const wood = Style { color: :yellow }
 
 pub fn show(guests: Party, at: Size) {
-  line = guests.lines[at]
-  ui.with_size((columns, rows) => ui.column(gap: 1, () => {
+  ui.with_size((columns, rows) => {
     if columns >= columns_needed and rows >= rows_needed {
-      ui.spacer()
-      ui.canvas(height: :fixed(picture_rows), (edit frame) => draw_table(edit frame, guests, line))
-      ui.row(() => {
-        ui.spacer()
-        speech_bubble(guests, line)
-        ui.spacer()
-      })
+      show_in_full(guests, at)
     } else {
-      ui.text(widgets.attribution(guests, line))
-      ui.text("“{line.words}”", style: widgets.strong)
+      show_compactly(guests, at)
     }
+  })
+}
 
-    ui.label("Remark {at + 1} of {guests.lines.size}", style: widgets.muted, align: :center)
+fn show_in_full(guests: Party, at: Size) {
+  line = guests.lines[at]
+  ui.column(gap: 1, () => {
     ui.spacer()
-  }))
+    ui.canvas(height: :fixed(picture_rows), (edit frame) => draw_table(edit frame, guests, line))
+    ui.row(() => {
+      ui.spacer()
+      speech_bubble(guests, line)
+      ui.spacer()
+    })
+
+    position(guests, at)
+    ui.spacer()
+  })
+}
+
+// Each remark's scroll has its own name, so that it starts at its top.
+fn show_compactly(guests: Party, at: Size) {
+  line = guests.lines[at]
+  ui.scroll("remark {at}", () => {
+    ui.text(widgets.attribution(guests, line))
+    ui.text("“{line.words}”", style: widgets.strong)
+    ui.label("")
+    position(guests, at)
+  })
+}
+
+fn position(guests: Party, at: Size) {
+  ui.label("Remark {at + 1} of {guests.lines.size}", style: widgets.muted, align: :center)
 }
 
 fn speech_bubble(guests: Party, line: Line) {
