@@ -51,3 +51,9 @@ test "nothing that's typed sends the ticket, wherever the focus is" {
   _ = trainee.press("\t".repeat(each(0..=3)) + "{Char(u8(each(32..127)))}")
   expect trainee.state.stage is :writing(_)
 }
+
+test "a ticket that's refused for half a code says so" {
+  var trainee = at_sample_ticket()
+  screen = trainee.press("ph x\r\r\r\r")
+  expect screen.contains("Not sent. Check seat 1.") and screen.contains("x isn't on the menu")
+}
