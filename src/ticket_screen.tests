@@ -57,3 +57,16 @@ test "a ticket that's refused for half a code says so" {
   screen = trainee.press("ph x\r\r\r\r")
   expect screen.contains("Not sent. Check seat 1.") and screen.contains("x isn't on the menu")
 }
+
+test "a refusal shows the seat and the reason, wherever the slip is in its line" {
+  seat = each(0, 2)
+  line = List.filled_by(3, _ => "{each("ra", "np", "x", "é", " ", ",")}").join("")
+  var trainee = at_sample_ticket()
+  screen = unwrapped(trainee.press("{seat + 1}{line}3\r\r"))
+  _ = ticket.read_line(line) catch slip {
+    expect screen.contains("Not sent. Check seat {seat + 1}.") and screen.contains(slip.message())
+    return
+  }
+
+  expect trainee.state.stage is :reviewing(_)
+}
