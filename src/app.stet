@@ -118,7 +118,7 @@ pub fn App.send_ticket(edit self) {
 
   :writing(draft) = edit @stage else return
   typed = draft.orders() catch _ {
-    draft.was_refused = true
+    draft.refuse()
     return
   }
 

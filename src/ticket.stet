@@ -3,11 +3,23 @@ import ./menu { Change, Dish, Item, Order }
 import ./talk { Seat }
 
 // A ticket that's being typed, with a line for each seat.
-pub data Draft { lines: List<Text>, was_refused: Bool = false }
+pub data Draft {
+  lines: List<Text>,
+  // The seat that last stopped the ticket, and its line as it was then.
+  refused: (Seat, Text)? = none,
+}
 
 pub fn Draft.blank(seats: Size) -> Draft { Draft { lines: List.filled(seats, Text()) } }
 
 pub fn Draft.first_slip(self) -> Seat? { @lines.find_where(line => not is_readable(line)) }
+
+pub fn Draft.refuse(edit self) { @refused = @first_slip().map(seat => (seat, @lines[seat])) }
+
+// Returns the seat that stopped the ticket, while its line is as it was.
+pub fn Draft.refused_seat(self) -> Seat? {
+  (seat, line) = try @refused
+  if @lines[seat] == line { seat } else { none }
+}
 
 pub fn Draft.orders(self) -> List<Order> {
   // Each seat gets what's on its own line, and only a slip stops the ticket.

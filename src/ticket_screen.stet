@@ -66,7 +66,9 @@ fn seat_row(seat: Seat, diner: Diner, edit draft: Draft) {
       focus_place(seat + 1, draft.lines.size)
     }
 
-    read_back(if is_current { ticket.finished_part(draft.lines[seat]) } else { draft.lines[seat] })
+    line = draft.lines[seat]
+    is_being_typed = is_current and draft.refused_seat() != seat
+    read_back(if is_being_typed { ticket.finished_part(line) } else { line })
   })
 }
 
@@ -79,7 +81,7 @@ fn read_back(line: Str) {
 }
 
 fn advice(draft: Draft) {
-  if draft.was_refused and draft.first_slip() is some(seat) {
+  if draft.refused_seat() is some(seat) {
     ui.label("Not sent. Check seat {seat + 1}.", style: widgets.wrong, width: :fill)
   } else {
     ui.label("Leave a canceled seat blank.", style: widgets.muted, width: :fill)

@@ -56,6 +56,10 @@ test "a ticket that's refused for half a code says so" {
   var trainee = at_sample_ticket()
   screen = trainee.press("ph x\r\r\r\r")
   expect screen.contains("Not sent. Check seat 1.") and screen.contains("x isn't on the menu")
+
+  // Once it's mended, half a code is just half a code again.
+  mended = trainee.press("e n")
+  expect not mended.contains("Not sent") and not mended.contains("isn't on the menu")
 }
 
 test "a refusal shows the seat and the reason, wherever the slip is in its line" {
