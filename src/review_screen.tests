@@ -192,3 +192,15 @@ test "either layout shows the mistakes in their proved order, each with just its
     screen = unwrapped(trainee.press(down))
   }
 }
+
+test "a narrow screen has room for what was sent" {
+  var trainee = at_sample_ticket((30, 24))
+  screen = unwrapped(trainee.press("xe ph\rra\rud\r\r{right}"))
+  expect screen.contains("sent") and screen.contains("✗ 3 Sam nothing UD")
+}
+
+test "a mistake is whole at any width" {
+  var trainee = at_sample_ticket((each(49..=80), 24))
+  screen = unwrapped(trainee.press("ph xe\rra xe\r\r\r"))
+  expect screen.contains("DIETARY Omar (seat 2) wanted NP no peanuts, and you left it off")
+}

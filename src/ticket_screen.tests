@@ -74,3 +74,15 @@ test "a refusal shows the seat and the reason, wherever the slip is in its line"
 
   expect trainee.state.stage is :reviewing(_)
 }
+
+test "a narrow screen says why a ticket wasn't sent" {
+  var trainee = at_sample_ticket((30, 12))
+  screen = unwrapped(trainee.press("ph xe\rra zz\r\r\r"))
+  expect screen.contains("zz isn't on the menu") and screen.contains("Not sent. Check seat 2.")
+}
+
+test "a long order is read back whole" {
+  var trainee = at_sample_ticket()
+  screen = unwrapped(trainee.press("cm ns xn xc"))
+  expect screen.contains("chow mein, no shellfish, extra chili, extra noodles")
+}

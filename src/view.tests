@@ -132,3 +132,10 @@ test "whatever is pressed, the ticket's screen is the same after two different t
     expect seen == seen_by_other
   }
 }
+
+test "the whole menu can be read on a narrow screen" {
+  var trainee = Player.new(App.new(3, 1), (each(30, 40, 50), 40))
+  screen = unwrapped(trainee.press(" ".repeat(each(0, 6))))
+  for dish in Dish.all { expect screen.contains(" {dish.code} {dish.label} ") }
+  for change in Change.all { expect screen.contains(" {change.code} {change.label} ") }
+}
