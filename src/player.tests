@@ -9,6 +9,10 @@ import ./view
 
 pub const page_down = "\x1b[6~"
 
+// The screens on which nothing may be cut short.
+pub type Columns = Int where 30 <= it <= 100
+pub type Rows = Int where 12 <= it <= 30
+
 pub data Player { state: App, session: ui.Session }
 
 pub fn Player.new(take state: App, size: (Int, Int) = (80, 24)) -> Player {

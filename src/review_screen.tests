@@ -1,6 +1,6 @@
 import ./app { App }
 import ./difficulty { TableSize }
-import ./player { Player, at_sample_ticket, page_down, unwrapped }
+import ./player { Columns, Player, Rows, at_sample_ticket, page_down, unwrapped }
 
 const up = "\x1b[A"
 const down = "\x1b[B"
@@ -135,9 +135,6 @@ test "a replay can be read at each height, on either side of where the layout ch
   var trainee = after_blank_ticket(3, 3, (each(30, 49, 50, 80), each(12..=20)))
   expect_readable_replays(edit trainee, 3)
 }
-
-type Columns = Int where 30 <= it <= 100
-type Rows = Int where 12 <= it <= 30
 
 test "a replay can be read at any table, on any screen from 30 by 12" (
   seats: TableSize,

@@ -1,8 +1,9 @@
 import random
+import ./difficulty { TableSize }
 import ./listener { Note, listen }
-import ./menu { Change, Dish }
+import ./menu { Change, Dish, Order }
 import ./party { Party }
-import ./player { Player, unwrapped }
+import ./player { Columns, Player, Rows, page_down, unwrapped }
 import ./script
 
 test "the first screen gives the rules and every code" {
@@ -138,4 +139,43 @@ test "the whole menu can be read on a narrow screen" {
   screen = unwrapped(trainee.press(" ".repeat(each(0, 6))))
   for dish in Dish.all { expect screen.contains(" {dish.code} {dish.label} ") }
   for change in Change.all { expect screen.contains(" {change.code} {change.label} ") }
+}
+
+// The library ends whatever it cuts short in an ellipsis. Only the program's title may have one.
+fn expect_whole(edit trainee: Player, keys: Str) {
+  var screen = trainee.press(keys)
+  loop {
+    expect screen.lines()[1..].all(row => not row.contains("…"))
+    next = trainee.press(page_down)
+    if next == screen { return }
+    screen = next
+  }
+}
+
+// Goes through every screen of a table, with a slip, and with `sent` on every seat.
+fn expect_whole_table(seats: TableSize, seed: u64, sent: Order, size: (Int, Int)) {
+  var trainee = Player.new(App.new(seats, seed), size)
+  expect_whole(edit trainee, "")
+  for _ in 0..=trainee.state.party.lines.size { expect_whole(edit trainee, " ") }
+  expect_whole(edit trainee, "{sent.shorthand()}\r".repeat(seats) + "1 zz{seats}\r\r")
+  expect_whole(edit trainee, "\x7f\x7f{seats}\r\r")
+  expect trainee.state.stage is :reviewing(_)
+  for keys in [Keys.down, Keys.down, Keys.right, Keys.right] {
+    expect_whole(edit trainee, keys.bytes)
+  }
+}
+
+test "nothing is cut short at any table, on any screen from 30 by 12" (
+  seats: TableSize,
+  seed: u64,
+  sent: Order,
+  columns: Columns,
+  rows: Rows,
+) {
+  expect_whole_table(seats, seed, sent, (columns, rows))
+}
+
+test "nothing is cut short on the worst tickets, at each width" {
+  sent = Order { dish: :chow_mein, changes: Set.of(Change.all) }
+  expect_whole_table(8, 218235, each(sent, Order {}), (each(30..=80), 24))
 }
