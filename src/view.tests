@@ -135,10 +135,10 @@ test "whatever is pressed, the ticket's screen is the same after two different t
 }
 
 test "the whole menu can be read on a narrow screen" {
-  var trainee = Player.new(App.new(3, 1), (each(30, 40, 50), 40))
-  screen = unwrapped(trainee.press(" ".repeat(each(0, 6))))
-  for dish in Dish.all { expect screen.contains(" {dish.code} {dish.label} ") }
-  for change in Change.all { expect screen.contains(" {change.code} {change.label} ") }
+  var trainee = Player.new(App.new(3, 1), (each(30, 40, 50), each(12, 40)))
+  _ = trainee.press(" ".repeat(each(0, 6)))
+  for dish in Dish.all { expect trainee.can_read("{dish.code} {dish.label}") }
+  for change in Change.all { expect trainee.can_read("{change.code} {change.label}") }
 }
 
 // The library ends whatever it cuts short in an ellipsis. Only the program's title may have one.
@@ -178,4 +178,10 @@ test "nothing is cut short at any table, on any screen from 30 by 12" (
 test "nothing is cut short on the worst tickets, at each width" {
   sent = Order { dish: :chow_mein, changes: Set.of(Change.all) }
   expect_whole_table(8, 218235, each(sent, Order {}), (each(30..=80), 24))
+}
+
+test "the menu lists just the dietary requests under that heading" {
+  var trainee = Player.new(App.new(3, 1), (40, 40))
+  dietary = "NP no peanuts NS no shellfish GF gluten-free VG vegetarian"
+  expect unwrapped(trainee.press("")).contains("Dietary requests {dietary} Other changes")
 }

@@ -24,12 +24,19 @@ fn code_style(item: Item) -> Style {
   if item is :change(change) and change.is_dietary { dietary } else { strong }
 }
 
+// Three columns of 16, and the gaps between them.
+const menu_columns_needed = 50
+
 pub fn menu_card() {
-  ui.panel("Menu", padding: (1, 0), () => ui.row(() => {
-    menu_column("Dishes", Dish.all.map(dish => Item.dish(dish)))
-    menu_column("Dietary requests", changes(is_dietary: true))
-    menu_column("Other changes", changes(is_dietary: false))
+  ui.panel("Menu", padding: (1, 0), () => ui.with_size(height: :fit, (columns, _) => {
+    if columns >= menu_columns_needed { ui.row(gap: 1, menu_sections) } else { menu_sections() }
   }))
+}
+
+fn menu_sections() {
+  menu_column("Dishes", Dish.all.map(dish => Item.dish(dish)))
+  menu_column("Dietary requests", changes(is_dietary: true))
+  menu_column("Other changes", changes(is_dietary: false))
 }
 
 fn changes(is_dietary: Bool) -> List<Item> {
