@@ -10,6 +10,9 @@ import ./widgets
 const send_button = "send"
 const how_to_type = "Codes go in any order. Enter moves on, and a number jumps to that seat."
 
+// In a narrower panel, what's beside a line or the button gets a row of its own.
+const columns_needed = 54
+
 fn input_name(seat: Seat) -> Text { "seat {seat}" }
 
 // Returns true when the trainee asks to send the ticket.
@@ -17,14 +20,16 @@ pub fn show(diners: [Diner], edit draft: Draft) -> Bool {
   var is_sent = false
   ui.autofocus(input_name(0))
   ui.scroll("ticket", takes_focus: false, () => {
-    ui.panel("Kitchen ticket", padding: (1, 0), () => {
-      for seat, diner in diners { seat_row(seat, diner, edit draft) }
-      ui.label(how_to_type, style: widgets.muted)
+    ui.panel("Kitchen ticket", padding: (1, 0), () => ui.with_size(height: :fit, (columns, _) => {
+      is_wide = columns >= columns_needed
+      for seat, diner in diners { seat_row(seat, diner, edit draft, is_wide) }
+      ui.text(how_to_type, style: widgets.muted)
+      if not is_wide { advice(draft) }
       ui.row(gap: 2, () => {
         is_sent = ui.button(send_button, "Send to the kitchen")
-        advice(draft)
+        if is_wide { advice(draft) }
       })
-    })
+    }))
 
     widgets.menu_card()
   })
@@ -57,33 +62,37 @@ fn move_between_seats(seats: Size) {
   })
 }
 
-fn seat_row(seat: Seat, diner: Diner, edit draft: Draft) {
+fn seat_row(seat: Seat, diner: Diner, edit draft: Draft, is_wide: Bool) {
   is_current = ui.has_focus(input_name(seat))
+  line = copy draft.lines[seat]
+  is_being_typed = is_current and draft.refused_seat() != seat
+  finished = if is_being_typed { ticket.finished_part(line) } else { line }
   ui.row(gap: 1, () => {
     style = if is_current { widgets.current } else { Style {} }
     ui.label(" {seat + 1} {diner.title}", style: style, width: :fixed(9))
-    if ui.text_input(input_name(seat), edit draft.lines[seat], width: :fixed(18)) {
+    width: ui.Length = if is_wide { :fixed(18) } else { :fill }
+    if ui.text_input(input_name(seat), edit draft.lines[seat], width: width) {
       focus_place(seat + 1, draft.lines.size)
     }
 
-    line = draft.lines[seat]
-    is_being_typed = is_current and draft.refused_seat() != seat
-    read_back(if is_being_typed { ticket.finished_part(line) } else { line })
+    if is_wide { read_back(finished) }
   })
+
+  if not is_wide and not finished.is_blank() { ui.row(padding: (1, 0), () => read_back(finished)) }
 }
 
 fn read_back(line: Str) {
   order = ticket.read_line(line) catch slip {
-    return ui.label(slip.message(), style: widgets.wrong, width: :fill)
+    return ui.text(slip.message(), style: widgets.wrong, width: :fill)
   }
 
-  ui.label(order.in_words(), style: widgets.muted, width: :fill)
+  ui.text(order.in_words(), style: widgets.muted, width: :fill)
 }
 
 fn advice(draft: Draft) {
   if draft.refused_seat() is some(seat) {
-    ui.label("Not sent. Check seat {seat + 1}.", style: widgets.wrong, width: :fill)
+    ui.text("Not sent. Check seat {seat + 1}.", style: widgets.wrong, width: :fill)
   } else {
-    ui.label("Leave a canceled seat blank.", style: widgets.muted, width: :fill)
+    ui.text("Leave a canceled seat blank.", style: widgets.muted, width: :fill)
   }
 }

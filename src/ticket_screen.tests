@@ -86,3 +86,12 @@ test "a long order is read back whole" {
   screen = unwrapped(trainee.press("cm ns xn xc"))
   expect screen.contains("chow mein, no shellfish, extra chili, extra noodles")
 }
+
+test "a change of layout keeps the lines and the place" {
+  var trainee = at_sample_ticket()
+  _ = trainee.press("ph xe\rra")
+  trainee.session.resize((30, 12))
+  expect unwrapped(trainee.press(" np")).contains("2 Omar ra np ramen, no peanuts")
+  trainee.session.resize((80, 24))
+  expect trainee.press(" xe\r\r\r").contains("A perfect ticket!")
+}
