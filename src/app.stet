@@ -16,7 +16,7 @@ pub type Stage =
 pub table Page | title: Str {
   mistakes     | "Mistakes"
   ticket       | "Ticket"
-  whole_talk   | "Whole talk"
+  whole_talk   | "Talk"
 }
 
 // A screen can turn the pages, but can't change the marks.

@@ -14,8 +14,9 @@ import ./widgets
 const listed_mistakes = 5
 const scroll_step = 2
 
-// On a smaller screen, the score, the list and the borders make way for the replay.
-const columns_needed = 50
+// On a smaller screen, the score, the list and the borders make way for the replay. The list's rows
+// don't wrap, so it needs the columns for the longest.
+const columns_needed = 72
 const rows_needed = 15
 
 pub fn show(guests: Party, edit review: Review) {
@@ -57,7 +58,7 @@ fn show_compactly(guests: Party, edit review: Review) {
 
 fn page_tabs(edit review: Review) {
   var tab: Size = Int(review.page)
-  ui.row(gap: 1, padding: (1, 0), () => {
+  ui.row(gap: 1, () => {
     ui.tabs("pages", Page.all.map(page => page.title), edit tab, takes_focus: false)
     ui.label("←→", style: widgets.muted)
   })
@@ -70,8 +71,8 @@ fn headline(review: Review) {
   match difficulty.verdict(review.mistakes) {
     :perfect => ui.label("A perfect ticket!", style: widgets.right)
     :dietary_missed => ui.label("You missed a dietary request.", style: widgets.dietary)
-    :one_seat_wrong => ui.label("Close: {count}, on one seat.", style: widgets.strong)
-    :several_seats_wrong => ui.label("{count}, on more than one seat.", style: widgets.wrong)
+    :one_seat_wrong => ui.label("Close: {count} on one seat.", style: widgets.strong)
+    :several_seats_wrong => ui.label("{count} on several seats.", style: widgets.wrong)
   }
 }
 
@@ -131,7 +132,7 @@ fn no_mistakes() {
 }
 
 fn position(review: Review) -> Text {
-  keys = if review.mistakes.size > 1 { " · ↑↓ to choose" } else { "" }
+  keys = if review.mistakes.size > 1 { " · ↑↓ choose" } else { "" }
   "Mistake {review.selected + 1} of {review.mistakes.size}{keys}"
 }
 
@@ -202,10 +203,10 @@ fn ticket_page(guests: Party, typed: [Order]) {
 }
 
 fn comparison_row(seat: Str, wanted: Str, typed: Str, style: Style) {
-  ui.row(style: style, () => {
-    ui.label(seat, width: :fixed(14))
-    ui.label(wanted, width: :fixed(18))
-    ui.label(typed, width: :fill)
+  ui.row(gap: 1, style: style, () => {
+    ui.label(seat, width: :fixed(9))
+    ui.text(wanted, width: :fill)
+    ui.text(typed, width: :fill)
   })
 }
 
@@ -220,7 +221,9 @@ fn talk_page(guests: Party) {
       so_far.hear(remark)
       quote(guests, at)
       now = shorthand(so_far.orders[remark.seat])
-      ui.label("  Seat {remark.seat + 1} now has {now}", style: widgets.muted)
+      ui.column(padding: (2, 0), () => {
+        ui.text("Seat {remark.seat + 1} now has {now}", style: widgets.muted)
+      })
     }
   }))
 }

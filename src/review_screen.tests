@@ -47,7 +47,7 @@ test "the missed dietary request is first, and each mistake replays its own rema
 test "carrying a later change over to a copy is pointed out" {
   var trainee = at_sample_ticket()
   screen = trainee.press("ph xe\rph np xe\r\r\r")
-  expect screen.contains("Close: 1 mistake, on one seat.")
+  expect screen.contains("Close: 1 mistake on one seat.")
   expect screen.contains("This changed Mei's order, and not Omar's:")
   expect quoted(trainee, screen) == [0, 2, 4]
 }
@@ -132,7 +132,7 @@ test "every replay can be read on a small screen" {
 }
 
 test "a replay can be read at each height, on either side of where the layout changes" {
-  var trainee = after_blank_ticket(3, 3, (each(30, 49, 50, 80), each(12..=20)))
+  var trainee = after_blank_ticket(3, 3, (each(30, 49, 50, 71, 72, 80), each(12..=20)))
   expect_readable_replays(edit trainee, 3)
 }
 
