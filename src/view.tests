@@ -186,3 +186,9 @@ test "the menu lists just the dietary requests under that heading" {
   dietary = "NP no peanuts NS no shellfish GF gluten-free VG vegetarian"
   expect unwrapped(trainee.press("")).contains("Dietary requests {dietary} Other changes")
 }
+
+test "the next table comes with Caps Lock on" {
+  var trainee = player.at_sample_ticket()
+  expect trainee.press("PH XE\rRA NP XE\r\r\r").contains("A perfect ticket!")
+  expect trainee.press("N").contains("Table 2")
+}
