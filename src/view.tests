@@ -192,3 +192,11 @@ test "the next table comes with Caps Lock on" {
   expect trainee.press("PH XE\rRA NP XE\r\r\r").contains("A perfect ticket!")
   expect trainee.press("N").contains("Table 2")
 }
+
+test "a letter does the same on every screen, in capitals or not" {
+  before = each("", " ", "      ", "      \t\t\t", "      \r\r\r\r")
+  letter = "{Char(u8(each(97..=122)))}"
+  var small = Player.new(App.new(3, 1)), capital = Player.new(App.new(3, 1))
+  expect small.press(before + letter).lower_ascii()
+    == capital.press(before + letter.upper_ascii()).lower_ascii()
+}
