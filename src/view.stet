@@ -44,7 +44,9 @@ fn review_ticket(edit state: App) {
   review_screen.show(state.party, edit review)
 
   // This is neither Enter nor Space, so that one press too many can't skip the review.
-  if ui.is_pressed(:char('n'), help: "next table") { state.next_table() }
+  if ui.is_pressed(:char('n'), help: "next table") or ui.is_pressed(:char('N')) {
+    state.next_table()
+  }
 }
 
 fn title_bar(state: App) {
