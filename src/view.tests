@@ -178,7 +178,7 @@ test "nothing is cut short at any table, on any screen from 30 by 12" (
 test "nothing is cut short on the worst tickets, at each width" {
   set_time_limit(120s)
   sent = Order { dish: :chow_mein, changes: Set.of(Change.all) }
-  expect_whole_table(8, 218235, each(sent, Order {}), (each(30..=80), 24))
+  expect_whole_table(8, 743573, each(sent, Order {}), (each(30..=80), 24))
 }
 
 test "the menu lists just the dietary requests under that heading" {
