@@ -38,6 +38,17 @@ pub data Shift {
   score: Score = Score {},
 }
 
+spec fn is_sum(before: Shift, review: Review, after: Shift) -> Bool {
+  after.tickets == before.tickets + 1
+    and after.perfect == before.perfect + (if review.mistakes.is_empty() { 1 } else { 0 })
+    and after.dietary_missed
+      == before.dietary_missed + review.mistakes.count(mistake => mistake.is_missed_dietary())
+    and after.score.dishes.right == before.score.dishes.right + review.score.dishes.right
+    and after.score.dishes.total == before.score.dishes.total + review.score.dishes.total
+    and after.score.changes.right == before.score.changes.right + review.score.changes.right
+    and after.score.changes.total == before.score.changes.total + review.score.changes.total
+}
+
 fn Shift.add(edit self, mistakes: [Mistake], score: Score) {
   @tickets += 1
   if mistakes.is_empty() { @perfect += 1 }
@@ -100,8 +111,16 @@ pub fn App.send_ticket(edit self) {
       and review.mistakes == marking.mistakes(@party.talk.orders, sent)
       and review.score == marking.score(@party.talk.orders, sent)
       and review.next_size == difficulty.next_size(@party.diners.size, review.mistakes)
-      and review.selected == 0
-      and @shift.tickets == old @shift.tickets + 1
+  }
+
+  // The review opens on the first mistake, so a missed dietary request is what's seen first.
+  claim if old @stage is :writing(_) and @stage is :reviewing(review) {
+    review.selected == 0 and (review.mistakes.is_empty() or review.page is :mistakes)
+  }
+
+  // The ticket is added to the shift's totals, once.
+  claim if old @stage is :writing(_) and @stage is :reviewing(review) {
+    is_sum(old @shift, review, @shift)
   }
 
   // A slip costs nothing, and loses nothing that was typed.

@@ -10,6 +10,10 @@ pub type TableSize = Int where fewest_seats <= it <= most_seats
 pub type Verdict = perfect | one_seat_wrong | several_seats_wrong | dietary_missed
 
 pub fn verdict(mistakes: [Mistake]) -> Verdict {
+  // This is the review's first line, so nothing may take the place of a missed dietary request.
+  claim (result is :dietary_missed) == any mistake in mistakes { mistake.is_missed_dietary() }
+  claim (result is :perfect) == mistakes.is_empty()
+
   first = mistakes.first() else return :perfect
   if mistakes.any(mistake => mistake.is_missed_dietary()) { return :dietary_missed }
   if mistakes.all(mistake => mistake.seat == first.seat) { return :one_seat_wrong }

@@ -50,6 +50,7 @@ pub type Party {
   claim every at, line in @lines { is_line_for(@talk.remarks[at], line) }
   // The replays rely on this.
   claim @talk.is_complete()
+  claim every count in 0..=@talk.remarks.size { script.meets_needs(@talk.remarks[..count]) }
 
 pub fn Party.invent(size: TableSize, edit rng: Rng) -> Party {
   claim result.diners.size == size
@@ -63,6 +64,9 @@ pub fn Party.invent(size: TableSize, edit rng: Rng) -> Party {
 pub fn Party.new(take diners: List<Diner>, take heard: Talk, edit rng: Rng) -> Party {
   require diners.size == heard.orders.size
   proved require heard.is_complete()
+  proved require every count in 0..=heard.remarks.size {
+    script.meets_needs(heard.remarks[..count])
+  }
 
   var lines = List<Line>(), so_far = Talk.new(diners.size)
   for remark in heard.remarks {

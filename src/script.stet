@@ -19,7 +19,7 @@ spec fn asks_for(request: Request, change: Change) -> Bool {
 }
 
 // Whether everyone who has a dish also has each dietary change that they've asked for.
-spec fn meets_needs(remarks: [Remark]) -> Bool {
+pub spec fn meets_needs(remarks: [Remark]) -> Bool {
   every remark in remarks {
     every change: Change {
       if change.is_dietary and asks_for(remark.request, change) {
