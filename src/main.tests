@@ -2,6 +2,8 @@
 import sockets { FakeSignals }
 import system { FakeEnv, FakeLog, FakeStdin, FakeStdout }
 import unix { FakeTerminal }
+import ./marking { Score, Tally }
+import ./party { Diner }
 
 with Env = FakeEnv.new(),
   Log = FakeLog.new(),
@@ -55,4 +57,24 @@ test "the shift is summed up at the end, unless no ticket was sent" {
   Stdin.after(1s, if sends { "     \r\r\r" } else { "     " })
   Stdin.after(2s, "\x1b")
   expect main() == 0 and Stdout.out.contains("Perfect tickets: 0 of 1") == sends
+}
+
+test "the table comes from --seed, or else from a fresh random number" {
+  run_as_written()
+  seed = each(5, 6)
+  is_given = each(true, false)
+  Env.arguments = if is_given { ["--seed", "{seed}"] } else { [] }
+  if not is_given { Random.below.answer_next(seed) }
+  Stdin.after(1s, " ")
+  Stdin.after(2s, "\x1b")
+  expect main() == 0
+  seated = App.new(3, u64(seed)).party.diners
+  for diner in Diner.all { expect Stdout.out.contains(diner.title) == seated.has(diner) }
+}
+
+test "the summary prints each total by its own name" {
+  score = Score { dishes: Tally { right: 4, total: 5 }, changes: Tally { right: 6, total: 7 } }
+  print_summary(Shift { tickets: 3, perfect: 1, dietary_missed: 2, score })
+  expect Stdout.out.utf8_lossy().lines()
+    == ["Dietary requests missed: 2", "Perfect tickets: 1 of 3", "Dishes 4/5 · Changes 6/7"]
 }

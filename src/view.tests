@@ -200,3 +200,13 @@ test "a letter does the same on every screen, in capitals or not" {
   expect small.press(before + letter).lower_ascii()
     == capital.press(before + letter.upper_ascii()).lower_ascii()
 }
+
+test "each table is a new one, even at the same size" {
+  var trainee = Player.new(App.new(2, 1)), heard = Set<Text>()
+  for _ in 0..5 {
+    expect heard.add(trainee.state.party.lines.map(line => line.words).join(" "))
+    _ = trainee.press("     \r\r\rn")
+  }
+
+  expect trainee.state.table_number == 6 and trainee.state.party.diners.size == 2
+}
