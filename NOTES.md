@@ -1,12 +1,7 @@
 # Notes
 
 ## Open questions
-- **What counts as a dietary request?** The spec doesn't say. Here it's one of four changes that the menu marks as dietary: no peanuts, no shellfish, gluten-free and vegetarian. It counts as one for a diner who copied it, too.
-- **Does "any item order" cover seats?** Here it covers both: the seats can be filled in any order, and so can the codes on a seat.
-- **Should the table's size last from one run to the next?** Here it doesn't, and nothing is saved.
-- **What if a mistake could be a mix-up, or just a forgotten change of mind?** The spec doesn't ask for the warning about mix-ups. Here it's left out whenever the diner once had what was typed (rule 8), so a real mix-up can go without one. The replay is shown either way.
-- **Should the warning cover a dish that came by a second copy?** If Y copies X, X later says "the same as Z's", and I give Y that dish too, there's no warning, since X never named the dish (rule 8). The alternative is to warn of any remark that left X with what I typed.
-- **May a diner ask for a dietary change that they've already waved away?** At about one table in 200, a diner says "peanuts are fine" of a copied order, and later "without peanuts. I'm allergic", or the like. Here the later remark counts, as any change of mind does. The alternative is never to invent this, which would change some seeds' tables.
+- **Should a ticket's date be fixed when it's marked?** Here it is, in the drill's time zone, so a trainer elsewhere sees the trainee's dates. If TZ names a zone that the machine doesn't have, the date is UTC's.
 
 ## Rules that must always hold
 1. **A copy is the order as it stood.** "The same as hers" gives me what she had at that moment, and whatever either of us says later changes only the speaker's order.
@@ -17,15 +12,28 @@
 6. **The drill is fair.** What the diners say is enough to write a perfect ticket, and none of it is on the screen while I type.
 7. **The next table follows how I did.** It only grows after a perfect ticket, and always has 2 to 8 seats.
 8. **I'm only told that I mixed up two diners if the talk bears it out.** "This changed X's order, and not Y's" appears exactly when one of them had copied the other, X then asked for just what I typed for Y, and Y never had that since they first spoke. It quotes the latest such remark. A dish counts if X named it, and a blank if X canceled. A change counts if X added it or took it back, even in the copy itself.
+9. **Every marked ticket is in my record just once.** However the program ends, even killed while saving, the record still opens, with every ticket whose review I saw without "Not saved".
+10. **Progress is the same whether I sent the tickets in one run or in several.**
+11. **A practice table drills my weak spot, and is as fair as any other.**
 
 ## Other rules
+- A dietary request is one of four changes that the menu marks as dietary: no peanuts, no shellfish, gluten-free and vegetarian. It counts as one for a diner who copied it, too. A late one counts, even if the diner waved it away earlier.
+- The seats can be filled in any order, and so can the codes on a seat.
 - A diner's second order, or second copy, replaces all of their first. A switch of dish keeps their changes. They say which they mean.
 - A diner never gives up a dietary request that they made themselves, and repeats it if they order again, unless they copy an order that has it. One that they only copied, they may drop.
 - A table of n seats makes n + n/2 + 1 remarks, rounded down. Diners order in no fixed seat order. There's always a copy with a change of mind after it, and somebody always eats.
 - The talk has no time limit, and there's no going back to an earlier remark.
 - A code that isn't on the menu, or a second dish on a seat, stops the ticket from being sent and costs nothing. The reason is shown by that seat. A change that's typed twice counts once. Changes with no dish can be sent, and are marked.
 - Space doesn't press the button that sends the ticket. Letters work in capitals too.
-- The same seed gives the same later tables only while their sizes are the same.
+- The same seed gives the same later tables only while their sizes, and the choices to practice, are the same.
 - Every seat counts as one dish in the score, even a canceled one. A change counts if it was wanted or typed.
 - A dietary change that a diner didn't want is an ordinary mistake. After the missed dietary requests, mistakes are listed by seat.
-- The exit code is 0 after Esc, 130 after Ctrl-C, 1 with no terminal and 2 for a wrong option.
+- There are five kinds of remark: copies (with or without a "but"), amendments, switches, cancellations and plain orders. A second order is a copy or a plain order.
+- A remark is lost if it's the last one in some mistake's replay, not counting the mix-up warning. It's lost once, however many mistakes it explains.
+- The weak spot is the kind with the highest share lost, of all its remarks heard in the last 20 tickets. A kind needs at least three heard and one lost. Shares are compared exactly, and a tie goes to the kind listed earlier above.
+- At a practice table, at least half of the diners have the weak kind as their own last remark. Half is rounded up, but down for cancellations. It's marked, sized and recorded like any other table.
+- A missing or empty file starts a new record. Refused tickets and unfinished tables aren't saved. A run starts at the size that the record's last review announced, unless `--seats` is given.
+- A ticket that wasn't saved still counts on the Progress page. It's saved with the next ticket, or on quitting. If that fails too, the drill says so on standard error.
+- The totals printed on quitting are this run's, and not the record's.
+- The exit code is 0 after Esc, 130 after Ctrl-C, 1 with no terminal and 2 for a wrong option. It's 1, with the file untouched, if that isn't a record, can't be read or written, or is in use by another drill.
+- `--report` exits with 0, with 1 for a missing or bad file, and with 2 without `--record`. It ignores `--seats` and `--seed`.
