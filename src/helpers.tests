@@ -1,7 +1,10 @@
 // Short ways to write talks and tickets, for the tests.
+import time { Date }
 import ./menu { Change, Dish, Order }
 import ./talk { Remark, Request, Talk, Tweak }
 import ./ticket
+
+pub fn january(day: Int) -> Date { Date.of(2027, 1, day) else panic("there's no such day") }
 
 pub fn ticket_of(lines: [Str]) -> List<Order> { lines.map(line => ticket.read_line(line)) }
 

@@ -26,6 +26,25 @@ pub fn Request.dietary_need(self) -> Change? {
   }
 }
 
+// The kinds of remark, in the order that breaks a tie for the weak spot.
+pub table Kind | plural: Str {
+  copied_order | "copies"
+  amendment    | "amendments"
+  switch       | "switches"
+  cancellation | "cancellations"
+  plain_order  | "plain orders"
+}
+
+pub fn Request.kind(self) -> Kind {
+  match self {
+    :same_as(_, _) => :copied_order
+    :amend(_) => :amendment
+    :switch_to(_) => :switch
+    :cancel => :cancellation
+    :order(_, _) => :plain_order
+  }
+}
+
 pub data Remark { seat: Seat, request: Request }
 
 // The dish that a seat has once these remarks have been made. A copy looks only at the remarks
