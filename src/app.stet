@@ -1,9 +1,11 @@
 // Where the trainee is in the drill. This module knows nothing about the screen.
 import random { Rng }
+import time { Date }
 import ./difficulty { TableSize }
 import ./marking { Mistake, Score }
 import ./menu { Order }
 import ./party { Party }
+import ./record { Entry }
 import ./ticket { Draft }
 
 pub type Stage =
@@ -17,6 +19,7 @@ pub table Page | title: Str {
   mistakes     | "Mistakes"
   ticket       | "Ticket"
   whole_talk   | "Talk"
+  progress     | "Progress"
 }
 
 // A screen can turn the pages, but can't change the marks.
@@ -57,13 +60,15 @@ fn Shift.add(edit self, mistakes: [Mistake], score: Score) {
   @score.changes.add(score.changes)
 }
 
-// Only this module can change the table or the totals.
+// Only this module can change the table, the totals or the record.
 pub type App {
   rng: Rng,
   pub readonly party: Party,
   pub readonly table_number: Int = 1,
   pub stage: Stage = :welcome,
   pub readonly shift: Shift = Shift {},
+  // Every ticket that has been marked, oldest first.
+  pub readonly record: List<Entry> = [],
 }
 
 pub fn App.new(size: TableSize, seed: u64) -> App {
@@ -100,8 +105,8 @@ pub fn App.hear_next(edit self) {
 }
 
 // A ticket with a slip in it stays with the trainee, and isn't marked.
-pub fn App.send_ticket(edit self) {
-  claim identical(self, App { ..old self, stage: @stage, shift: @shift })
+pub fn App.send_ticket(edit self, today: Date) {
+  claim identical(self, App { ..old self, stage: @stage, shift: @shift, record: @record })
   claim if old @stage is not :writing(_) { identical(self, old self) }
 
   // What was typed is marked against this table's orders, and those marks size the next table.
@@ -121,6 +126,14 @@ pub fn App.send_ticket(edit self) {
   // The ticket is added to the shift's totals, once.
   claim if old @stage is :writing(_) and @stage is :reviewing(review) {
     is_sum(old @shift, review, @shift)
+  }
+
+  // It's added to the end of the record, once, and nothing else is.
+  claim if old @stage is :writing(_) and @stage is :reviewing(review) {
+    @record
+      == old @record + [Entry.of(today, @party.diners.size, @party.talk.remarks, review.mistakes)]
+  } else {
+    @record == old @record
   }
 
   // A slip costs nothing, and loses nothing that was typed.
@@ -144,6 +157,7 @@ pub fn App.send_ticket(edit self) {
   mistakes = marking.mistakes(@party.talk.orders, typed)
   score = marking.score(@party.talk.orders, typed)
   @shift.add(mistakes, score)
+  @record.push(Entry.of(today, @party.diners.size, @party.talk.remarks, mistakes))
 
   next_size = difficulty.next_size(@party.diners.size, mistakes)
   page: Page = if mistakes.is_empty() { :ticket } else { :mistakes }
@@ -151,6 +165,8 @@ pub fn App.send_ticket(edit self) {
 }
 
 pub fn App.next_table(edit self) {
+  claim @record == old @record
+
   // The next table has the size that the review gave, and is heard from its first remark.
   claim if old @stage is :reviewing(review) {
     @party.diners.size == review.next_size and @stage is :listening(0) and @shift == old @shift

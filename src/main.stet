@@ -4,7 +4,9 @@
 import cli
 import io
 import screen_io { ScreenIo }
+import system
 import terminal
+import zone { Zone }
 import extra/term_ui as ui
 import ./app { App, Shift }
 import ./difficulty { TableSize }
@@ -23,9 +25,11 @@ const time_to_stop = 5s
 
 // Takes over the terminal, runs the view until it ends, and then puts the terminal back.
 fn run_on_screen(edit state: App) -> ui.Ending {
+  // As in other programs, a zone that the machine doesn't have means UTC.
+  here = zone.local(system.time_zone()) catch _ { Zone.new_utc() }
   (ending, received) = terminal.full_screen(time_to_stop, screen => with ScreenIo = screen.io() {
     ui.run(edit state, (edit draft, edit provider) => with ui.View = edit provider {
-      view.show(edit draft)
+      view.show(edit draft, here.to_local(Clock.now()).date)
     })
   })
 

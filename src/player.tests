@@ -4,7 +4,7 @@ import extra/term_ui as ui
 import extra/tui { Frame }
 import ./app { App }
 import ./party { Party }
-import ./helpers { orders, talk_of }
+import ./helpers { january, orders, talk_of }
 import ./view
 
 pub const page_down = "\x1b[6~"
@@ -38,7 +38,9 @@ pub fn at_sample_ticket(size: (Int, Int) = (80, 24)) -> Player {
 
 pub fn Player.frame_after(edit self, keys: Str) -> Frame {
   @session.send_keys(keys)
-  @session.render((edit provider) => with ui.View = edit provider { view.show(edit @state) })
+  @session.render((edit provider) => with ui.View = edit provider {
+    view.show(edit @state, january(7))
+  })
 }
 
 // Returns the text on the screen after these keys.

@@ -1,5 +1,5 @@
 // How the ticket went: each mistake with a replay of the remarks behind it, the ticket beside the
-// right one, and the whole talk.
+// right one, the whole talk, and the trainee's progress.
 import extra/term_ui as ui
 import extra/tui { Run, Style }
 import ./app { Page, Review }
@@ -7,6 +7,8 @@ import ./difficulty
 import ./marking { Mistake }
 import ./menu { Order }
 import ./party { Party }
+import ./progress
+import ./record { Entry }
 import ./replay
 import ./talk { Talk }
 import ./widgets
@@ -19,33 +21,40 @@ const scroll_step = 2
 const columns_needed = 72
 const rows_needed = 15
 
-pub fn show(guests: Party, edit review: Review) {
+// A narrower screen has room for three of the four tabs.
+const columns_for_tabs = 40
+
+pub fn show(guests: Party, entries: [Entry], edit review: Review) {
   ui.with_size((columns, rows) => {
     if columns >= columns_needed and rows >= rows_needed {
-      show_in_full(guests, edit review)
+      show_in_full(guests, entries, edit review)
     } else {
-      show_compactly(guests, edit review)
+      show_compactly(guests, entries, edit review, columns)
     }
   })
 }
 
-fn show_in_full(guests: Party, edit review: Review) {
+fn show_in_full(guests: Party, entries: [Entry], edit review: Review) {
   ui.column(padding: (1, 1), () => {
     headline(review)
     summary(guests, review)
   })
 
-  page_tabs(edit review)
+  page_tabs(edit review, Page.all)
   match review.page {
     :mistakes => ui.with_size((_, rows) => mistakes_page(guests, edit review, rows))
     :ticket => ticket_page(guests, review.typed)
     :whole_talk => talk_page(guests)
+    :progress => progress_page(entries)
   }
 }
 
-fn show_compactly(guests: Party, edit review: Review) {
+fn show_compactly(guests: Party, entries: [Entry], edit review: Review, columns: Size) {
   headline(review)
-  page_tabs(edit review)
+  page_tabs(
+    edit review,
+    if columns >= columns_for_tabs { Page.all[..] } else { pages_around(review.page) },
+  )
   match review.page {
     :mistakes => ui.with_size((_, rows) => one_mistake_page(guests, edit review, rows))
     :ticket => {
@@ -53,17 +62,24 @@ fn show_compactly(guests: Party, edit review: Review) {
       ticket_page(guests, review.typed)
     }
     :whole_talk => talk_page(guests)
+    :progress => progress_page(entries)
   }
 }
 
-fn page_tabs(edit review: Review) {
-  var tab: Size = Int(review.page)
+// These include the page's neighbors, so that the arrows can turn to them.
+fn pages_around(page: Page) -> List<Page> {
+  first = (Int(page) - 1).clamp(0, Page.all.size - 3)
+  copy Page.all[first..first + 3]
+}
+
+fn page_tabs(edit review: Review, pages: [Page]) {
+  var tab: Size = Int(review.page) - Int(pages[0])
   ui.row(gap: 1, () => {
-    ui.tabs("pages", Page.all.map(page => page.title), edit tab, takes_focus: false)
+    ui.tabs("pages", pages.map(page => page.title), edit tab, takes_focus: false)
     ui.label("←→", style: widgets.muted)
   })
 
-  review.page = Page.all[tab]
+  review.page = pages[tab]
 }
 
 fn headline(review: Review) {
@@ -226,4 +242,11 @@ fn talk_page(guests: Party) {
       })
     }
   }))
+}
+
+fn progress_page(entries: [Entry]) {
+  lines = progress.lines(entries)
+  ui.panel("Progress · ↑↓ to scroll", padding: (1, 0), () => {
+    ui.scroll_list("progress", lines.size, at => ui.text(lines[at]))
+  })
 }

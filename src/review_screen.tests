@@ -201,3 +201,32 @@ test "a mistake is whole at any width" {
   screen = unwrapped(trainee.press("ph xe\rra xe\r\r\r"))
   expect screen.contains("DIETARY Omar (seat 2) wanted NP no peanuts, and you left it off")
 }
+
+test "the last page is Progress, which has the ticket just marked and can all be read" {
+  var trainee = Player.new(App.new(3, 3), each((30, 12), (39, 12), (40, 12), (72, 17), (80, 24)))
+  _ = trainee.press("      cm np xe ng\rso vg\rph np xe xn\r\r{right}{right}")
+  expect trainee.can_read("""
+    Dietary requests missed: 0
+    Perfect tickets: 1 of 1
+    Remarks lost lately:
+      copies 0 of 1
+      amendments 0 of 1
+      switches 0 of 1
+      cancellations 0 of 0
+      plain orders 0 of 2
+    Weak spot: none
+    2027-01-07: dietary missed 0, perfect 1 of 1, largest perfect table 3
+    """)
+}
+
+test "the arrows turn one page at a time, and its tab is lit, however many tabs fit" {
+  var trainee = at_sample_ticket((each(30, 39, 40, 80), 24))
+  _ = trainee.press("\r\r\r\r")
+  turns = [(right, "Ticket"), (right, "Talk"), (right, "Progress"), (right, "Progress")]
+  back = [(left, "Talk"), (left, "Ticket"), (left, "Mistakes"), (left, "Mistakes")]
+  for (key, title) in turns[..] + back {
+    frame = trainee.frame_after(key)
+    expect ui.highlighted_text(frame).contains(title) and frame.text().contains("←→")
+    expect trainee.state.stage is :reviewing(review) and review.page.title == title
+  }
+}

@@ -1,4 +1,5 @@
 // Chooses the screen, and handles the keys that move from one to the next.
+import time { Date }
 import extra/term_ui as ui
 import extra/tui { Style }
 import ./app { App }
@@ -9,7 +10,7 @@ import ./widgets
 
 // This runs again after every key, so change the state only inside a handler, such as
 // `if ui.is_pressed(…)`.
-pub fn show(edit state: App) {
+pub fn show(edit state: App, today: Date) {
   title_bar(state)
   match state.stage {
     :welcome => {
@@ -23,7 +24,7 @@ pub fn show(edit state: App) {
         state.hear_next()
       }
     }
-    :writing(_) => write_ticket(edit state)
+    :writing(_) => write_ticket(edit state, today)
     :reviewing(_) => review_ticket(edit state)
   }
 
@@ -31,17 +32,17 @@ pub fn show(edit state: App) {
   ui.key_help()
 }
 
-fn write_ticket(edit state: App) {
+fn write_ticket(edit state: App, today: Date) {
   :writing(draft) = edit state.stage else return
   if ticket_screen.show(state.party.diners, edit draft) {
     if draft.first_slip() is some(seat) { ticket_screen.focus_seat(seat) }
-    state.send_ticket()
+    state.send_ticket(today)
   }
 }
 
 fn review_ticket(edit state: App) {
   :reviewing(review) = edit state.stage else return
-  review_screen.show(state.party, edit review)
+  review_screen.show(state.party, state.record, edit review)
 
   // This is neither Enter nor Space, so that one press too many can't skip the review.
   if ui.is_pressed(:char('n'), help: "next table") or ui.is_pressed(:char('N')) {

@@ -160,7 +160,7 @@ fn expect_whole_table(seats: TableSize, seed: u64, sent: Order, size: (Int, Int)
   expect_whole(edit trainee, "{sent.shorthand()}\r".repeat(seats) + "1 zz{seats}\r\r")
   expect_whole(edit trainee, "\x7f\x7f{seats}\r\r")
   expect trainee.state.stage is :reviewing(_)
-  for keys in [Keys.down, Keys.down, Keys.right, Keys.right] {
+  for keys in [Keys.down, Keys.down, Keys.right, Keys.right, Keys.right] {
     expect_whole(edit trainee, keys.bytes)
   }
 }
