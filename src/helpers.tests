@@ -42,3 +42,32 @@ pub fn any_talk(remarks: [(SmallSeat, AnyRequest)]) -> Talk {
 
   heard
 }
+
+// Each remark has to make sense when it's said, and to leave somebody eating.
+pub fn expect_sense(heard: Talk) {
+  var so_far = Talk.new(heard.orders.size)
+  for remark in heard.remarks {
+    before = copy so_far.orders
+    so_far.hear(remark)
+    expect so_far.orders != before
+    expect so_far.orders.any(order => order.dish is not none)
+
+    // Only a copier's own dietary need takes an order past three changes.
+    basis = if remark.request is :same_as(source, _) { source } else { remark.seat }
+    if so_far.orders[remark.seat].changes.size > max(before[basis].changes.size, 3) {
+      need = remark.request.dietary_need()
+      own = so_far.remarks.filter(said => said.seat == remark.seat)
+      expect remark.request is :same_as(_, _) and need is not none
+      expect own.count(said => said.request.dietary_need() == need) > 1
+    }
+
+    match remark.request {
+      :order(_, _) => {}
+      :same_as(source, tweak) => {
+        expect source != remark.seat and before[source].dish is not none
+        expect (tweak is none) == (so_far.orders[remark.seat] == before[source])
+      }
+      :amend(_) | :switch_to(_) | :cancel => expect before[remark.seat].dish is not none
+    }
+  }
+}

@@ -2,8 +2,9 @@
 import random { Rng }
 import ./difficulty { TableSize }
 import ./menu { Change, Order }
+import ./practice
 import ./script
-import ./talk { Remark, Seat, Talk, Tweak }
+import ./talk { Kind, Remark, Seat, Talk, Tweak }
 
 // No two names begin with the same letter, so that they're easy to tell apart.
 pub table Diner | title: Str | possessive: Str {
@@ -52,11 +53,17 @@ pub type Party {
   claim @talk.is_complete()
   claim every count in 0..=@talk.remarks.size { script.meets_needs(@talk.remarks[..count]) }
 
-pub fn Party.invent(size: TableSize, edit rng: Rng) -> Party {
+pub fn Party.invent(size: TableSize, edit rng: Rng, drilling: Kind? = none) -> Party {
   claim result.diners.size == size
+  claim if drilling is some(kind) { practice.drills(result.talk, kind) }
 
   diners = rng.sample(Diner.all, size)
-  heard = script.invent(size, rng.next())
+  seed = rng.next()
+  heard = match drilling {
+    some(kind) => practice.invent(size, kind, seed)
+    none => script.invent(size, seed)
+  }
+
   Party.new(diners, heard, edit rng)
 }
 

@@ -1,37 +1,11 @@
-fn expect_sense(size: TableSize, seed: u64) {
-  var so_far = Talk.new(size)
-  for remark in invent(size, seed).remarks {
-    before = copy so_far.orders
-    so_far.hear(remark)
-    expect so_far.orders != before
-    expect so_far.orders.any(order => order.dish is not none)
-
-    // Only a copier's own dietary need takes an order past three changes.
-    basis = if remark.request is :same_as(source, _) { source } else { remark.seat }
-    if so_far.orders[remark.seat].changes.size > max(before[basis].changes.size, 3) {
-      need = remark.request.dietary_need()
-      own = so_far.remarks.filter(said => said.seat == remark.seat)
-      expect remark.request is :same_as(_, _) and need is not none
-      expect own.count(said => said.request.dietary_need() == need) > 1
-    }
-
-    match remark.request {
-      :order(_, _) => {}
-      :same_as(source, tweak) => {
-        expect source != remark.seat and before[source].dish is not none
-        expect (tweak is none) == (so_far.orders[remark.seat] == before[source])
-      }
-      :amend(_) | :switch_to(_) | :cancel => expect before[remark.seat].dish is not none
-    }
-  }
-}
+import ./helpers { expect_sense }
 
 test "every remark makes sense when it's said" (size: TableSize, seed: u64) {
-  expect_sense(size, seed)
+  expect_sense(invent(size, seed))
 }
 
 test "copies of copies can add up to five changes" {
-  expect_sense(8, 743573)
+  expect_sense(invent(8, 743573))
   expect invent(8, 743573).orders.any(order => order.changes.size == 5)
 }
 
