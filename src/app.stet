@@ -5,7 +5,10 @@ import ./difficulty { TableSize }
 import ./marking { Mistake, Score }
 import ./menu { Order }
 import ./party { Party }
+import ./practice
+import ./progress
 import ./record { Entry }
+import ./talk { Kind }
 import ./ticket { Draft }
 
 pub type Stage =
@@ -175,7 +178,28 @@ pub fn App.next_table(edit self) {
   }
 
   :reviewing(review) = @stage else return
-  @party = Party.invent(review.next_size, edit @rng)
+  @seat(review.next_size, drilling: none)
+}
+
+// Brings the next table as a practice table, if there's a weak spot.
+pub fn App.practice_table(edit self) {
+  claim @record == old @record
+  claim if old @stage is :reviewing(review) and progress.weak_spot(old @record) is some(kind) {
+    practice.drills(@party.talk, kind)
+      and @party.diners.size == review.next_size
+      and @stage is :listening(0)
+      and @shift == old @shift
+  } else {
+    identical(self, old self)
+  }
+
+  :reviewing(review) = @stage else return
+  kind = progress.weak_spot(@record) else return
+  @seat(review.next_size, drilling: kind)
+}
+
+fn App.seat(edit self, size: TableSize, drilling: Kind?) {
+  @party = Party.invent(size, edit @rng, drilling)
   @table_number += 1
   @stage = :listening(0)
 }

@@ -36,6 +36,14 @@ pub fn at_sample_ticket(size: (Int, Int) = (80, 24)) -> Player {
   trainee
 }
 
+// Returns a player whose second ticket has just lost two amendments, and made them the weak spot.
+pub fn at_weak_spot(size: (Int, Int) = (80, 24)) -> Player {
+  var trainee = Player.new(App.new(3, 3), size)
+  _ = trainee.press("      cm np xe ng\rso vg\rph np xe xn\r\rn")
+  _ = trainee.press("       cm gf\rph xc\rso vg xc\rcm xc\r\r")
+  trainee
+}
+
 pub fn Player.frame_after(edit self, keys: Str) -> Frame {
   @session.send_keys(keys)
   @session.render((edit provider) => with ui.View = edit provider {

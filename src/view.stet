@@ -3,6 +3,7 @@ import time { Date }
 import extra/term_ui as ui
 import extra/tui { Style }
 import ./app { App }
+import ./progress
 import ./review_screen
 import ./talk_screen
 import ./ticket_screen
@@ -41,6 +42,12 @@ fn write_ticket(edit state: App, today: Date) {
 }
 
 fn review_ticket(edit state: App) {
+  // This comes first in the list of keys, so that a narrow screen doesn't split its name.
+  if progress.weak_spot(state.record) is some(kind)
+      and (ui.is_pressed(:char('p'), help: "practice {kind.plural}") or ui.is_pressed(:char('P'))) {
+    state.practice_table()
+  }
+
   :reviewing(review) = edit state.stage else return
   review_screen.show(state.party, state.record, edit review)
 

@@ -110,6 +110,7 @@ table Keys     | bytes: Str {
   left         | "\x1b[D"
   page_down    | "\x1b[6~"
   next         | "n"
+  practice     | "p"
 }
 
 test "no keys break it, on a screen of any size" (steps: List<Keys>, columns: u8, rows: u8) {
@@ -209,4 +210,38 @@ test "each table is a new one, even at the same size" {
   }
 
   expect trainee.state.table_number == 6 and trainee.state.party.diners.size == 2
+}
+
+test "with no weak spot, practice isn't offered, and p does nothing" {
+  var trainee = player.at_sample_ticket()
+  screen = trainee.press("\r\r\r\r")
+  expect not screen.contains("practice") and trainee.press(each("p", "P")) == screen
+}
+
+test "every page offers to practice the weak spot, and p brings a table that drills it" {
+  var trainee = player.at_weak_spot(each((30, 12), (80, 24)))
+  expect trainee.press("").contains("You missed a dietary request.")
+  expect trainee.press(Keys.right.bytes.repeat(each(0..4))).contains("p practice amendments")
+
+  expect trainee.press(each("p", "P")).contains("Table 3 · 3 seats")
+  remarks = trainee.state.party.talk.remarks
+  last_words = [0, 1, 2].filter_map(seat => remarks.last_where(remark => remark.seat == seat))
+  expect remarks.size == 5 and last_words.count(remark => remark.request is :amend(_)) >= 2
+}
+
+test "a practice table's ticket looks like any other, and is marked, sized and recorded like one" {
+  var trainee = player.at_weak_spot(), other = player.at_weak_spot()
+  var drilled = trainee.press("p     "), ordinary = other.press("n     ")
+  for seat in 0..3 {
+    drilled = drilled.replace(trainee.state.party.name_at(seat), "")
+    ordinary = ordinary.replace(other.state.party.name_at(seat), "")
+  }
+
+  expect drilled.contains("Kitchen ticket") and unwrapped(drilled) == unwrapped(ordinary)
+
+  trainee = player.at_weak_spot()
+  _ = trainee.press("p")
+  review = serve_perfectly(edit trainee, 3)
+  expect review.contains("A perfect ticket!") and review.contains("grows to 4 seats")
+  expect trainee.press(Keys.right.bytes.repeat(2)).contains("Perfect tickets: 2 of 3")
 }
