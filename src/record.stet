@@ -1,4 +1,5 @@
 // What a trainee's record keeps of each ticket.
+import json { Json }
 import time { Date }
 import ./difficulty { TableSize }
 import ./marking { Mistake }
@@ -16,6 +17,8 @@ pub data Entry {
   dietary_missed: u8,
   remarks: List<Heard>,
 }
+
+Entry is Json { is_saved = true }
 
 pub fn Entry.of(date: Date, seats: TableSize, remarks: [Remark], mistakes: [Mistake]) -> Entry {
   claim result.date == date and result.seats == seats
