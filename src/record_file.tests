@@ -1,0 +1,129 @@
+import sim
+import system { FakeDisk }
+import ./helpers { january }
+import ./record { Heard }
+
+with Fs, Disk, FileInfo, FileControl = FakeDisk.new()
+
+// No two of these are the same.
+fn first(count: Size) -> List<Entry> {
+  List.filled_by(count, at => Entry {
+    date: january(at + 1),
+    seats: 8,
+    next_size: 8,
+    is_perfect: true,
+    dietary_missed: 0,
+    remarks: List.filled(13, Heard { kind: :switch, is_lost: false }),
+  })
+}
+
+fn opened_with(count: Size) -> RecordFile {
+  var file = open("r").0
+  file.save(first(count))
+  file
+}
+
+fn cut_off(bytes: Size) {
+  file = io.open_to_write("r")
+  file.resize(file.size() - bytes)
+}
+
+test "a missing or empty file starts a record, which the next run goes on with" {
+  if each(true, false) { Fs.files["r"] = [] }
+  for count in 0..3 {
+    expect open("r").1 == first(count)
+    var file = opened_with(count + 1)
+    file.save(first(count + 1))
+    expect read("r") == first(count + 1)
+  }
+
+  expect Fs.files.keys() == ["r"]
+}
+
+test "a file that isn't a record is refused, and left as it was" {
+  Fs.files["r"] = copy "hello".bytes
+  expect open("r") fails NotARecord {}
+  expect read("r") fails NotARecord {}
+  expect Fs.files.keys() == ["r"] and Fs.files["r"] == "hello".bytes
+}
+
+test "an open record can be read, but not opened again by any name" {
+  var file = opened_with(each(0, 1))
+  file_details.make_symlink("r", "soft")
+  file_details.make_hard_link("r", "hard")
+  for name in ["r", "soft", "hard"] { expect open("./{name}") fails io.Error { reason: :busy, .. } }
+
+  file.save(first(2))
+  expect read("r") == first(2)
+}
+
+test "a save that failed is made up for by the next, once" {
+  var file = opened_with(1)
+  match each(0..4) {
+    0 => Fs.free_bytes = 0
+    1 => Fs.free_bytes = 20
+    2 => Fs.failing_syncs = 1
+    else => Fs.failing_syncs = 2
+  }
+
+  expect file.save(first(2)) fails io.Error { .. }
+  expect read("r") == first(1) and open("r") fails io.Error { reason: :busy, .. }
+
+  (Fs.free_bytes, Fs.failing_syncs) = (1_000_000, 0)
+  file.save(first(3))
+  Disk.restart(each(0..4))
+  expect read("r") == first(3)
+}
+
+test "a line that a crash cut short makes way for the next" {
+  _ = opened_with(2)
+  cut_off(each(1, 100))
+  expect open("r").1 == first(1)
+  _ = opened_with(3)
+  expect read("r") == first(3)
+}
+
+test "a file that's removed, cut or put back from a copy gets every ticket again" {
+  var file = opened_with(1)
+  backup = io.read("r")
+  file.save(first(2))
+  match each(0..3) {
+    0 => io.remove("r")
+    1 => cut_off(100)
+    else => io.save("r", backup)
+  }
+
+  file.save(first(3))
+  expect read("r") == first(3) and open("r") fails io.Error { reason: :busy, .. }
+}
+
+test "another record that takes the file's place is left alone" {
+  var file = opened_with(1)
+  io.rename("r", "aside")
+  other = record_format.header + record_format.line(first(5)[4])
+  io.save("r", other)
+  expect file.save(first(2)) fails io.Error { reason: :changed, .. }
+  expect io.read_text("r") == other
+
+  io.rename("aside", "r")
+  file.save(first(3))
+  expect read("r") == first(3)
+}
+
+test "after a power cut at any point, the record opens with all that was saved" {
+  Disk.power_loss_after = each(0..40)
+  var saved = 0
+  {
+    var file = open("r").0
+    for count in [1, 2, 9] {
+      file.save(first(count))
+      saved = count
+    }
+  } catch _ {}
+
+  Disk.restart(each(0..10))
+  found = copy open("r").1
+  expect found.size >= saved and found == first(found.size)
+  _ = opened_with(10)
+  expect read("r") == first(10)
+}
