@@ -34,6 +34,7 @@ pub type Review {
   pub page: Page = :mistakes,
   // The mistake that's being replayed.
   pub selected: Size = 0,
+  pub has_save_failed: Bool = false,
 }
 
 // The sum of the tickets that have been sent.
@@ -74,12 +75,17 @@ pub type App {
   pub readonly record: List<Entry> = [],
 }
 
-pub fn App.new(size: TableSize, seed: u64) -> App {
-  claim result.party.diners.size == size
+const usual_first_size = 3
 
+// `earlier` is the record so far. Unless `seats` is given, the drill goes on from its last review.
+pub fn App.new(seats: TableSize?, seed: u64, take earlier: List<Entry> = []) -> App {
+  claim result.party.diners.size == (seats else (earlier.last()?.next_size else 3))
+  claim result.record == earlier and result.shift == Shift {}
+
+  size = seats else (earlier.last()?.next_size else usual_first_size)
   var rng = random.new(seed)
   first = Party.invent(size, edit rng)
-  App.starting_with(first, rng)
+  App { ..App.starting_with(first, rng), record: earlier }
 }
 
 pub fn App.starting_with(take first: Party, take rng: Rng) -> App { App { rng, party: first } }

@@ -10,12 +10,15 @@ import zone { Zone }
 import extra/term_ui as ui
 import ./app { App, Shift }
 import ./difficulty { TableSize }
+import ./record { Entry }
+import ./record_file { NotARecord, RecordFile }
 import ./view
 
 // A memory drill for servers.
 data Options {
-  seats: TableSize = 3,  // the size of the first table
-  seed: u64?,            // get the same tables as another run with this seed
+  seats: TableSize?,  // the size of the first table: 3, unless the record has reached another
+  seed: u64?,         // get the same tables as another run with this seed
+  record: cli.File?,  // keep a trainee's tickets in this file, from run to run
 }
 
 Options is cli.Cli
@@ -24,18 +27,26 @@ Options is cli.Cli
 const time_to_stop = 5s
 
 // Takes over the terminal, runs the view until it ends, and then puts the terminal back.
-fn run_on_screen(edit state: App) -> ui.Ending {
+fn run_on_screen(edit state: App, edit file: RecordFile?) -> ui.Ending {
   // As in other programs, a zone that the machine doesn't have means UTC.
   here = zone.local(system.time_zone()) catch _ { Zone.new_utc() }
   (ending, received) = terminal.full_screen(time_to_stop, screen => with ScreenIo = screen.io() {
-    ui.run(edit state, (edit draft, edit provider) => with ui.View = edit provider {
-      view.show(edit draft, here.to_local(Clock.now()).date)
+    // Undoing an event that panicked wouldn't undo its save, and the ticket could be sent again.
+    ui.run_without_undo((edit provider) => with ui.View = edit provider {
+      view.show(edit state, here.to_local(Clock.now()).date, entries => {
+        save(edit file, entries) catch _ { return false }
+        true
+      })
     })
   })
 
   // If a signal stopped the program, it exits by that signal once main has returned.
   if received is some(signal) { Signals.exit_with_signal(signal) }
   ending
+}
+
+fn save(edit file: RecordFile?, entries: [Entry]) {
+  if edit file is some(opened) { opened.save(entries) }
 }
 
 fn print_summary(shift: Shift) {
@@ -45,16 +56,33 @@ fn print_summary(shift: Shift) {
   Console.print(shift.score.summary())
 }
 
-fn main() -> u8 {
-  options = cli.read<Options>("table-order") catch e { return cli.report(e) }
-  var state = App.new(options.seats, options.seed else u64(Random.below(Int.max_value())))
-  ending = run_on_screen(edit state) catch e {
+fn drill(options: Options, take file: RecordFile?, take earlier: List<Entry>) -> u8 {
+  seed = options.seed else u64(Random.below(Int.max_value()))
+  var state = App.new(options.seats, seed, earlier)
+  ending = run_on_screen(edit state, edit file) catch e {
     return io.report(1, "table-order: can't use the terminal: {e}")
   }
 
+  // This is the last chance for any ticket whose review said "Not saved".
+  save(edit file, state.record) catch e { Log.line("table-order: not every ticket was saved: {e}") }
   print_summary(state.shift)
   match ending {
     :quit => 0
     :interrupted => 130  // as a shell reports Ctrl-C
   }
+}
+
+pub fn main() -> u8 {
+  options = cli.read<Options>("table-order") catch e { return cli.report(e) }
+  named = options.record else return drill(options, none, [])
+  (file, earlier) = record_file.open(named.path()) catch e {
+    return match e {
+      NotARecord(_) => io.report(1, "table-order: {named} isn't a trainee's record")
+      io.Error(failure) if failure.reason is :busy =>
+        io.report(1, "table-order: {named} is in use by another drill")
+      io.Error(failure) => io.report(1, "table-order: can't use the record: {failure}")
+    }
+  }
+
+  drill(options, file, earlier)
 }

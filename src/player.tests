@@ -13,7 +13,7 @@ pub const page_down = "\x1b[6~"
 pub type Columns = Int where 30 <= it <= 100
 pub type Rows = Int where 12 <= it <= 30
 
-pub data Player { state: App, session: ui.Session }
+pub data Player { state: App, session: ui.Session, can_save: Bool = true }
 
 pub fn Player.new(take state: App, size: (Int, Int) = (80, 24)) -> Player {
   Player { state, session: ui.Session.new(size) }
@@ -37,8 +37,8 @@ pub fn at_sample_ticket(size: (Int, Int) = (80, 24)) -> Player {
 }
 
 // Returns a player whose second ticket has just lost two amendments, and made them the weak spot.
-pub fn at_weak_spot(size: (Int, Int) = (80, 24)) -> Player {
-  var trainee = Player.new(App.new(3, 3), size)
+pub fn at_weak_spot(size: (Int, Int) = (80, 24), can_save: Bool = true) -> Player {
+  var trainee = Player { ..Player.new(App.new(3, 3), size), can_save }
   _ = trainee.press("      cm np xe ng\rso vg\rph np xe xn\r\rn")
   _ = trainee.press("       cm gf\rph xc\rso vg xc\rcm xc\r\r")
   trainee
@@ -47,7 +47,7 @@ pub fn at_weak_spot(size: (Int, Int) = (80, 24)) -> Player {
 pub fn Player.frame_after(edit self, keys: Str) -> Frame {
   @session.send_keys(keys)
   @session.render((edit provider) => with ui.View = edit provider {
-    view.show(edit @state, january(7))
+    view.show(edit @state, january(7), _ => @can_save)
   })
 }
 

@@ -90,6 +90,10 @@ fn headline(review: Review) {
     :one_seat_wrong => ui.label("Close: {count} on one seat.", style: widgets.strong)
     :several_seats_wrong => ui.label("{count} on several seats.", style: widgets.wrong)
   }
+
+  if review.has_save_failed {
+    ui.label("Not saved. It will be retried.", style: widgets.wrong)
+  }
 }
 
 fn summary(guests: Party, review: Review) {

@@ -230,3 +230,22 @@ test "the arrows turn one page at a time, and its tab is lit, however many tabs 
     expect trainee.state.stage is :reviewing(review) and review.page.title == title
   }
 }
+
+test "every page says if the save failed, under the same headline, and can still be read" {
+  can_save = each(true, false)
+  var trainee = player.at_weak_spot(each((30, 12), (72, 17), (80, 24)), can_save)
+  pages = [
+    "Remark 4: Sam (seat 2) “Oh, and make mine gluten-free. I have celiac disease.”",
+    "✓ 4 Chidi CM XC CM XC",
+    "Seat 2 now has PH GF",
+    "2027-01-07: dietary missed 1, perfect 1 of 2, largest perfect table 3",
+  ]
+
+  var screen = trainee.press("")
+  for text in pages {
+    expect unwrapped(screen.lines()[1..].join(" ")).starts_with("You missed a dietary request.")
+    expect screen.contains("Not saved") != can_save and screen.contains("practice amendments")
+    expect trainee.can_read(text)
+    screen = trainee.press(right)
+  }
+}

@@ -4,14 +4,16 @@ import extra/term_ui as ui
 import extra/tui { Style }
 import ./app { App }
 import ./progress
+import ./record { Entry }
 import ./review_screen
 import ./talk_screen
 import ./ticket_screen
 import ./widgets
 
 // This runs again after every key, so change the state only inside a handler, such as
-// `if ui.is_pressed(…)`.
-pub fn show(edit state: App, today: Date) {
+// `if ui.is_pressed(…)`. `save` is given the whole record once a ticket is marked, before its
+// review is drawn, and returns false if it fails.
+pub fn show(edit state: App, today: Date, save: fn([Entry]) -> Bool) {
   title_bar(state)
   match state.stage {
     :welcome => {
@@ -25,7 +27,7 @@ pub fn show(edit state: App, today: Date) {
         state.hear_next()
       }
     }
-    :writing(_) => write_ticket(edit state, today)
+    :writing(_) => write_ticket(edit state, today, save)
     :reviewing(_) => review_ticket(edit state)
   }
 
@@ -33,11 +35,12 @@ pub fn show(edit state: App, today: Date) {
   ui.key_help()
 }
 
-fn write_ticket(edit state: App, today: Date) {
+fn write_ticket(edit state: App, today: Date, save: fn([Entry]) -> Bool) {
   :writing(draft) = edit state.stage else return
   if ticket_screen.show(state.party.diners, edit draft) {
     if draft.first_slip() is some(seat) { ticket_screen.focus_seat(seat) }
     state.send_ticket(today)
+    if edit state.stage is :reviewing(review) { review.has_save_failed = not save(state.record) }
   }
 }
 
