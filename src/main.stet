@@ -10,6 +10,7 @@ import zone { Zone }
 import extra/term_ui as ui
 import ./app { App, Shift }
 import ./difficulty { TableSize }
+import ./progress
 import ./record { Entry }
 import ./record_file { NotARecord, RecordFile }
 import ./view
@@ -19,7 +20,8 @@ data Options {
   seats: TableSize?,  // the size of the first table: 3, unless the record has reached another
   seed: u64?,         // get the same tables as another run with this seed
   record: cli.File?,  // keep a trainee's tickets in this file, from run to run
-}
+  report: Bool,       // print the record's progress, instead of starting a drill
+} where not report or record is not none, "--report needs --record"
 
 Options is cli.Cli
 
@@ -72,17 +74,28 @@ fn drill(options: Options, take file: RecordFile?, take earlier: List<Entry>) ->
   }
 }
 
+fn report(path: Path) -> u8 {
+  claim never uses files except [files.read]
+
+  for line in progress.lines(record_file.read(path)) { Console.print(line) }
+  0
+}
+
+fn run_with_record(options: Options, path: Path) -> u8 {
+  if options.report { return report(path) }
+  (file, earlier) = record_file.open(path)
+  drill(options, file, earlier)
+}
+
 pub fn main() -> u8 {
   options = cli.read<Options>("table-order") catch e { return cli.report(e) }
   named = options.record else return drill(options, none, [])
-  (file, earlier) = record_file.open(named.path()) catch e {
-    return match e {
+  run_with_record(options, named.path()) catch e {
+    match e {
       NotARecord(_) => io.report(1, "table-order: {named} isn't a trainee's record")
       io.Error(failure) if failure.reason is :busy =>
         io.report(1, "table-order: {named} is in use by another drill")
       io.Error(failure) => io.report(1, "table-order: can't use the record: {failure}")
     }
   }
-
-  drill(options, file, earlier)
 }

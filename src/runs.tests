@@ -1,7 +1,8 @@
 // These tests run several copies of the program, on one simulated machine.
 import extra/tui
 import server/scenarios {
-  HostProcess, becomes_true, main_host, read_file, run_command, start_command, write_file,
+  HostProcess, becomes_true, day, main_host, move_clock, power_loss, read_file, run_command,
+  start_command, write_file,
 }
 import ./main
 import ./record_format
@@ -128,5 +129,117 @@ test "quitting saves what wasn't saved, or says that it couldn't" {
     expect run.wait_for_exit(1s) is not none
     expect saved_tickets() == if has_room { 1 } else { 0 }
     expect run.terminal_output().contains("not every ticket was saved") != has_room
+  })
+}
+
+fn report() -> Text {
+  printed = run_command("--record r --report")
+  expect printed.exit_code == 0 and printed.stderr == ""
+  printed.stdout
+}
+
+const after_two_tickets = """
+  Dietary requests missed: 1
+  Perfect tickets: 1 of 2
+  Remarks lost lately:
+    copies 0 of 2
+    amendments 2 of 3
+    switches 0 of 2
+    cancellations 0 of 0
+    plain orders 0 of 5
+  Weak spot: amendments
+  2027-01-07: dietary missed 1, perfect 1 of 2, largest perfect table 3
+
+  """
+
+const after_three_tickets = """
+  Dietary requests missed: 4
+  Perfect tickets: 1 of 3
+  Remarks lost lately:
+    copies 1 of 3
+    amendments 3 of 4
+    switches 1 of 3
+    cancellations 0 of 0
+    plain orders 2 of 7
+  Weak spot: amendments
+  2027-01-08: dietary missed 3, perfect 0 of 1, largest perfect table none
+  2027-01-07: dietary missed 1, perfect 1 of 2, largest perfect table 3
+
+  """
+
+test "a trainer follows two days of training, through a kill" {
+  scenarios.run(main.main, autostart: false, () => {
+    move_clock(day * -53)  // The machine starts on 2027-03-01.
+    run = start_drill("--record r --seed 3", 3)
+    press(run, first_ticket + second_ticket + to_progress, "Weak spot")
+    for line in after_two_tickets.lines() { expect screen(run).contains("│ {line} ") }
+    before = files()
+    expect report() == after_two_tickets and files() == before
+
+    press(run, "p     zz\r\r\r\r", "Not sent")
+    run.signal(:kill)
+    expect run.wait_for_exit(1s) is not none and report() == after_two_tickets
+
+    move_clock(day)
+    next_day = start_drill("--record r --seats 3 --seed 3", 3)
+    press(next_day, "      \r\r\r\r", "Mistake 1 of 10")
+    quit(next_day)
+    expect next_day.terminal_output()
+      .replace("\r", "")
+      .ends_with("Dietary requests missed: 3\nPerfect tickets: 0 of 1\nDishes 0/3 · Changes 0/7\n")
+    expect report() == after_three_tickets
+  })
+}
+
+test "--report needs a record, and changes nothing" {
+  scenarios.run(main.main, autostart: false, () => {
+    write_file("r", "")
+    write_file("hello", "hello")
+    before = files()
+    expect report() == "No tickets yet.\n"
+    (arguments, code) =
+      each(("", 2), ("--record missing", 1), ("--record hello", 1), ("--record .", 1))
+    refused = run_command("--report {arguments}")
+    expect refused.exit_code == code and refused.stdout == "" and refused.stderr != ""
+    expect files() == before
+  })
+}
+
+test "a ticket has the local date on which it was marked" {
+  scenarios.run(main.main, autostart: false, () => {
+    (zone, dates) = each(("HST10", "2027-03-01 2027-02-28"), ("Nowhere/Land", "2027-03-01"))
+    run = start_drill("TZ={zone} --record r --seed 3", 3)
+    press(run, first_ticket, "A perfect ticket!")
+    move_clock(2h)  // From 09:00 UTC, that's past midnight in Hawaii.
+    press(run, second_ticket, "You missed")
+    quit(run)
+    expect report().lines()[9..].map(line => line.cut(':').0).join(" ") == dates
+  })
+}
+
+test "whatever fails, the record opens, with each ticket that was shown as saved, once" {
+  scenarios.run(main.main, autostart: false, () => {
+    (run, shown_as_saved) = simulate(() => {
+      started = start_command("--record r --seed 3", has_terminal: true)
+      var count = 0
+      for at, (keys, headline) in [(first_ticket, "A perfect"), (second_ticket, "You missed")] {
+        if started.exit_code() is none { started.type_text(keys) }
+        is_shown = becomes_true(10s, () => screen(started).contains(headline))
+        if is_shown and not screen(started).contains("Not saved") { count = at + 1 }
+      }
+
+      (started, count)
+    })
+
+    if run.exit_code() is none { run.signal(:kill) }
+    power_loss()
+
+    // The next run adds its own ticket to those.
+    next = start_drill("--record r --seats 2", 2)
+    press(next, "     \r\r\r", "Mistake 1 of")
+    quit(next)
+    contents = record_format.parse(read_file("r") else "") else panic("it isn't a record")
+    sizes = contents.entries.map(entry => Int(entry.seats))
+    expect sizes.size > shown_as_saved and sizes == [3, 4][..sizes.size - 1] + [2]
   })
 }
