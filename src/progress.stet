@@ -27,18 +27,20 @@ fn share_lately(entries: [Entry], kind: Kind) -> Share {
 
 spec fn may_be_weak(share: Share) -> Bool { share.heard >= 3 and share.lost >= 1 }
 
+// Whether `kind` has the higher share, or the same share and is listed no later.
+spec fn outranks(kind: Kind, share: Share, other_kind: Kind, other: Share) -> Bool {
+  share.lost * other.heard > other.lost * share.heard
+    or (share.lost * other.heard == other.lost * share.heard and Int(kind) <= Int(other_kind))
+}
+
 pub fn weak_spot(entries: [Entry]) -> Kind? {
   claim (result is none) == every kind: Kind { not may_be_weak(share_lately(entries, kind)) }
 
-  // No other kind has a higher share, and no earlier kind has the same one.
   claim if result is some(weak) {
     worst = share_lately(entries, weak)
     may_be_weak(worst) and every kind: Kind {
       other = share_lately(entries, kind)
-      if may_be_weak(other) {
-        other.lost * worst.heard < worst.lost * other.heard
-          or (other.lost * worst.heard == worst.lost * other.heard and Int(weak) <= Int(kind))
-      }
+      if may_be_weak(other) { outranks(weak, worst, kind, other) }
     }
   }
 
@@ -50,7 +52,19 @@ pub fn weak_spot(entries: [Entry]) -> Kind? {
   }
 
   var weakest: Kind? = none, worst = Share { lost: 0, heard: 1 }
-  for kind in Kind.all {
+  for at, kind in Kind.all {
+    invariant if weakest is some(weak) {
+      Int(weak) < at and worst == share_lately(entries, weak) and may_be_weak(worst)
+    } else {
+      worst == Share { lost: 0, heard: 1 }
+    }
+
+    invariant every done: Kind {
+      if Int(done) < at and may_be_weak(share_lately(entries, done)) {
+        weakest is some(weak) and outranks(weak, worst, done, share_lately(entries, done))
+      }
+    }
+
     share = share_lately(entries, kind)
     if share.heard >= fewest_heard and share.lost * worst.heard > worst.lost * share.heard {
       (weakest, worst) = (kind, share)
