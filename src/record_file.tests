@@ -1,6 +1,6 @@
-import sim
 import system { FakeDisk }
 import ./helpers { january }
+import ./progress
 import ./record { Heard }
 
 with Fs, Disk, FileInfo, FileControl = FakeDisk.new()
@@ -126,4 +126,21 @@ test "after a power cut at any point, the record opens with all that was saved" 
   expect found.size >= saved and found == first(found.size)
   _ = opened_with(10)
   expect read("r") == first(10)
+}
+
+test "Progress is the same whether the tickets came in one run or in several" (
+  runs: [List<Entry>; 3],
+) {
+  run_as_written()  // A failing disk has its own tests.
+  var in_one_run = List<Entry>()
+  for sent in runs {
+    var (file, entries) = open("r")
+    for entry in sent.first_items(12) {
+      entries.push(entry)
+      file.save(entries)
+      in_one_run.push(entry)
+    }
+
+    expect entries == in_one_run and progress.lines(read("r")) == progress.lines(in_one_run)
+  }
 }

@@ -1,4 +1,6 @@
+import codec
 import random
+import sha256
 import ./difficulty { TableSize }
 import ./listener { Note, listen }
 import ./menu { Change, Dish, Order }
@@ -244,4 +246,19 @@ test "a practice table's ticket looks like any other, and is marked, sized and r
   review = serve_perfectly(edit trainee, 3)
   expect review.contains("A perfect ticket!") and review.contains("grows to 4 seats")
   expect trainee.press(Keys.right.bytes.repeat(2)).contains("Perfect tickets: 2 of 3")
+}
+
+test "until p is used, a seed gives the tables that it gave before there was practice" {
+  var words = Text()
+  for seed in 0..3 {
+    var trainee = Player.new(App.new(8, u64(seed)))
+    _ = trainee.press(" ")
+    for _ in 0..8 {
+      guests = copy trainee.state.party
+      for line in guests.lines { words.add("{guests.name_at(line.seat)}: {line.words}\n") }
+      _ = trainee.press(" ".repeat(guests.lines.size) + "\r".repeat(guests.diners.size + 1) + "n")
+    }
+  }
+
+  expect codec.hex(sha256.sha256(words)).first_bytes(16) == "fb122409f445f546"
 }
