@@ -249,3 +249,17 @@ test "every page says if the save failed, under the same headline, and can still
     screen = trainee.press(right)
   }
 }
+
+test "the ticket can be read when a long summary, the practice and a failed save all take rows" {
+  var trainee = Player { ..Player.new(App.new(8, 1), (30, 12)), can_save: false }
+  var screen = trainee.press(" ".repeat(14) + "\r".repeat(9) + right)
+  expect screen.contains("Not saved") and screen.contains("p practice")
+  for seat in 0..8 {
+    row = " {seat + 1} {trainee.state.party.name_at(seat)}"
+    for _ in 0..5 {
+      if not screen.contains(row) { screen = trainee.press(page_down) }
+    }
+
+    expect screen.contains(row)
+  }
+}
