@@ -3,23 +3,30 @@
 A memory drill for servers, in the terminal. Invented diners order noodles one at a time, copy each other ("The same as hers, but without peanuts"), change their minds and cancel. When the talk has gone, you type the kitchen ticket by seat, in the menu's shorthand. The drill marks dishes and changes separately, replays the remarks behind each mistake, and sizes the next table.
 
     stet build
-    tmp/main                      # start with three seats
-    tmp/main --seats 6 --seed 42  # start with six, and get the same table each time
+    tmp/main                        # start with three seats
+    tmp/main --seats 6 --seed 42    # start with six, and get the same table each time
+    tmp/main --record ana           # keep Ana's tickets in the file ana, and go on from her last size
+    tmp/main --record ana --report  # print her progress, even while she's drilling
 
-It looks best on a terminal of 80 by 24 or more. Below 72 columns or 17 rows, the review shows one mistake at a time. It can all be read down to 30 by 12, where Page Down and Page Up scroll to what doesn't fit, such as the menu. It saves nothing, and prints your totals when you quit.
+It looks best on a terminal of 80 by 24 or more. Below 72 columns or 17 rows, the review shows one mistake at a time. It can all be read down to 30 by 12, where Page Down and Page Up scroll to what doesn't fit, such as the menu. It prints this run's totals when you quit, and saves nothing without `--record`.
 
 | While you | Keys |
 |-|-|
 | Listen | Space brings the next remark. |
 | Write | Type codes such as `ra np xe` (ramen, no peanuts, extra egg), in any order, with spaces or commas between them. Leave a canceled seat blank. Enter, Tab, ↑ and ↓ move between seats, and a number jumps to one. Enter on the button sends the ticket. |
-| Review | ↑ and ↓ choose a mistake, and Page Down and Page Up scroll its replay. ← and → turn to the right ticket and the whole talk. `n` brings the next table. |
+| Review | ↑ and ↓ choose a mistake, and Page Down and Page Up scroll its replay. ← and → turn to the right ticket, the whole talk and Progress. `n` brings the next table, and `p` brings it as a practice table, if you have a weak spot. |
 
 Esc quits at any time.
 
 A perfect ticket adds a seat, up to eight. A missed dietary request, or mistakes on more than one seat, takes one away, down to two. Otherwise the size stays.
 
+## The record and practice
+Progress shows your missed dietary requests and perfect tickets, in all and by date, and how many of each kind of remark you lost in the last 20 tickets. The kind with the highest share lost is your weak spot. At a practice table, about half of the diners or more end on that kind of remark. NOTES.md has the exact rules.
+
+With `--record FILE`, each ticket is saved before its review appears. If that fails, the review says "Not saved", and the ticket is saved with the next one, or when you quit. Only one drill can have a file at a time. The file is text: a header, and then a line of JSON for each ticket.
+
 ## What's proved
-The proofs are about the drill's state, and stop where it meets words, keys and the screen. They cover the calls that return, so they don't rule out a crash.
+The proofs are about the drill's state, and stop where it meets words, keys, the screen and the file. They cover the calls that return, so they don't rule out a crash.
 
 - A remark changes only the speaker's order, and in just the way that it asks. A copy is the other order as it stood at that moment. A table's orders are always what its remarks add up to.
 - At every table, everyone orders, and nobody copies a diner who hasn't. Once a diner has asked for a dietary change, they never have a dish without it.
@@ -32,6 +39,11 @@ The proofs are about the drill's state, and stop where it meets words, keys and 
 - A remark is picked for the warning "This changed X's order, and not Y's" exactly when rule 8 in NOTES.md says so, and never for something that Y had since they first spoke.
 - The review's next size follows the rule above, and the next table has that size.
 - Each ticket that's marked is added to the shift's totals, once.
+- Each ticket that's marked is added to the end of the record in memory, once, and a refused one isn't. It has the ticket's size, next size and missed dietary requests, and whether it was perfect. Just the remarks that end a replay count as lost. Which kind a remark is, and saving the record, are only tested.
+- The first table has the size that was asked for, or else the one that the record's last review announced, or else three.
+- Each kind's lost and heard are those of the last 20 tickets. The weak spot is the one with the highest exact share, among those with three heard and one lost, and the earliest in a tie. The rest of Progress, and its wording, are only tested.
+- Asking for practice brings a table of the announced size that drills the weak spot, and does nothing if there's none. What's proved above of every table holds for it too. It's found by drawing ordinary tables and checking each, and that one turns up is only tested.
+- Printing the report only reads files.
 
 ## What's only tested
 - The diners' words are enough for a perfect ticket. A listener that shares no code with the drill reads the screen and plays from two seats to eight.
@@ -40,20 +52,26 @@ The proofs are about the drill's state, and stop where it meets words, keys and 
 - Every word of the talk can be read on screens from 20 by 6. From 30 by 12, no text is cut short but the program's title. A long line of codes scrolls sideways, and is read back whole.
 - The ticket's screen gives nothing of the talk away. No typed character sends the ticket, and a refusal gives its reason.
 - Each table is a new one, and comes from the seed.
+- The record opens after a kill, a power cut or a failing disk, with every ticket that was shown as saved, once. A failed save is made up for by the next. These run on a simulated machine, and a script repeats a kill, a failed write and the lock on a real one, with 20,000 tickets.
+- A file that isn't a record, can't be used or is in use is refused and left as it was. Of two drills that start together, one gets it.
+- Progress is the same over one run or several, on the screen and in the report, and its dates are local.
+- A practice table has the usual number of remarks, a copy with a change of mind after it and somebody who eats, and its words are enough for a perfect ticket. Which diners end on the weak spot varies. Until `p` is used, seeds give the tables that they always did.
 - The picture puts each name by its seat number, and lights up the speaker and the diner who's nodded at.
 - The keys, the rest of the screens, the printing of the totals, the options and the exit codes.
 
 ## What's checked as it runs
-A remark has to name seats that are at the table, a ticket has to have a line for each seat, and an invented diner has to have something to choose from. Only a bug could break these, and the drill would then panic.
+A remark has to name seats that are at the table, a ticket has to have a line for each seat, and an invented diner has to have something to choose from. Only a bug could break these, and the drill would then end with a panic.
 
 ## Where things are
 | In src/ | |
 |-|-|
 | menu, talk | The shorthand, and what each remark does to the orders |
-| script, party | Inventing a table's requests, and putting them into words |
+| script, practice, party | Inventing a table's requests, finding a table to practice on, and putting it into words |
 | ticket, marking, replay, difficulty | Reading a ticket, marking it, explaining its mistakes and sizing the next table |
+| record, progress | What's kept of each ticket, and what that says about the trainee |
+| record_format, record_file | The record as bytes, and locking and saving its file |
 | app | Where the trainee is in the drill |
 | view, talk_screen, ticket_screen, review_screen, widgets | The screens and their keys |
-| main | The options and the terminal |
+| main | The options, the terminal and the report |
 
 NOTES.md has the rules, and the questions that the spec left open.
