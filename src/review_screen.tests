@@ -136,6 +136,14 @@ test "a replay can be read at each height, on either side of where the layout ch
   expect_readable_replays(edit trainee, 3)
 }
 
+test "the offer of practice doesn't push a replay's first words off a narrow screen" {
+  var trainee = after_blank_ticket(4, 0, (each(30..=50), 12))
+  expect trainee.press("").contains("p practice plain orders")
+  expect_readable_replays(edit trainee, 3)
+  _ = trainee.press("\x1b")
+  expect trainee.session.has_quit()
+}
+
 test "a replay can be read at any table, on any screen from 30 by 12" (
   seats: TableSize,
   seed: u64,

@@ -10,6 +10,10 @@ import ./talk_screen
 import ./ticket_screen
 import ./widgets
 
+// On a narrower screen, a review's keys would take a third row from its replay if they included
+// both practice and Esc, so Esc isn't listed.
+const columns_for_every_key = 34
+
 // This runs again after every key, so change the state only inside a handler, such as
 // `if ui.is_pressed(…)`. `save` is given the whole record once a ticket is marked, before its
 // review is drawn, and returns false if it fails.
@@ -31,8 +35,12 @@ pub fn show(edit state: App, today: Date, save: fn([Entry]) -> Bool) {
     :reviewing(_) => review_ticket(edit state)
   }
 
-  if ui.is_pressed(:escape, help: "quit") { ui.quit() }
-  ui.key_help()
+  ui.with_size(height: :fit, (columns, _) => {
+    offers_practice = state.stage is :reviewing(_) and progress.weak_spot(state.record) is not none
+    is_crowded = offers_practice and columns < columns_for_every_key
+    if ui.is_pressed(:escape, help: if is_crowded { "" } else { "quit" }) { ui.quit() }
+    ui.key_help()
+  })
 }
 
 fn write_ticket(edit state: App, today: Date, save: fn([Entry]) -> Bool) {
