@@ -30,6 +30,11 @@ fn start_drill(arguments: Str, seats: Int) -> HostProcess {
   run
 }
 
+// A simulation can hold up each of a run's waits for seconds.
+fn has_started_or_ended(run: HostProcess) -> Bool {
+  run.exit_code() is not none or screen(run).contains("Table 1")
+}
+
 fn quit(run: HostProcess) {
   run.type_text("\x1b")
   expect run.wait_for_exit(1s) == 0
@@ -90,7 +95,7 @@ test "of two drills that start together, just one gets the record" {
   scenarios.run(main.main, autostart: false, () => {
     runs = simulate(only: [], () => {
       both = [0, 1].map(_ => start_command("--record r --seed 3", has_terminal: true))
-      scenarios.wait(5s)
+      expect becomes_true(5m, () => both.all(run => has_started_or_ended(run)))
       both
     })
 
@@ -221,6 +226,7 @@ test "whatever fails, the record opens, with each ticket that was shown as saved
   scenarios.run(main.main, autostart: false, () => {
     (run, shown_as_saved) = simulate(() => {
       started = start_command("--record r --seed 3", has_terminal: true)
+      expect becomes_true(5m, () => has_started_or_ended(started))
       var count = 0
       for at, (keys, headline) in [(first_ticket, "A perfect"), (second_ticket, "You missed")] {
         if started.exit_code() is none { started.type_text(keys) }
