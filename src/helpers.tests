@@ -2,11 +2,13 @@
 import time { Date }
 import ./menu { Change, Dish, Order }
 import ./talk { Remark, Request, Talk, Tweak }
-import ./ticket
+import ./ticket { Draft }
 
 pub fn january(day: Int) -> Date { Date.of(2027, 1, day) else panic("there's no such day") }
 
-pub fn ticket_of(lines: [Str]) -> List<Order> { lines.map(line => ticket.read_line(line)) }
+pub fn ticket_of(lines: [Str]) -> List<Order> {
+  Draft { lines: lines.map(line => copy line) }.orders()
+}
 
 pub fn orders(dish: Dish, changes: [Change] = []) -> Request { :order(dish, Set.of(changes)) }
 

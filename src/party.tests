@@ -9,7 +9,7 @@ test "the words alone are enough for a perfect ticket" {
     invented = Party.invent(size, edit rng)
     var pad = List.filled(size, Note {})
     for line in invented.lines { listen(edit pad, line.seat, line.nods_at, line.words) }
-    expect pad.map(note => ticket.read_line(note.line())) == invented.talk.orders
+    expect ticket.Draft { lines: pad.map(note => note.line()) }.orders() == invented.talk.orders
   }
 }
 

@@ -41,6 +41,6 @@ test "a practice table keeps the rules of an ordinary one, and its words are eno
 
     var pad = List.filled(size, Note {})
     for line in guests.lines { listen(edit pad, line.seat, line.nods_at, line.words) }
-    expect pad.map(note => ticket.read_line(note.line())) == guests.talk.orders
+    expect ticket.Draft { lines: pad.map(note => note.line()) }.orders() == guests.talk.orders
   }
 }

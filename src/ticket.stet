@@ -11,84 +11,161 @@ pub data Draft {
 
 pub fn Draft.blank(seats: Size) -> Draft { Draft { lines: List.filled(seats, Text()) } }
 
-pub fn Draft.first_slip(self) -> Seat? { @lines.find_where(line => not is_readable(line)) }
+pub fn Draft.first_slip(self) -> Seat? {
+  List.filled_by(@lines.size, seat => @has_slip(seat)).find(true)
+}
 
 pub fn Draft.refuse(edit self) { @refused = @first_slip().map(seat => (seat, @lines[seat])) }
 
-// Returns the seat that stopped the ticket, while its line is as it was.
+// Returns the seat that stopped the ticket, while its line is as it was. A circle of dittos can
+// also be mended on another line.
 pub fn Draft.refused_seat(self) -> Seat? {
   (seat, line) = try @refused
-  if @lines[seat] == line { seat } else { none }
+  if @lines[seat] == line and @has_slip(seat) { seat } else { none }
 }
 
 pub fn Draft.orders(self) -> List<Order> {
-  // Each seat gets what's on its own line, and only a slip stops the ticket.
-  claim fails == any line in @lines { read_line(line) fails }
+  // Each seat gets what its line spells out to, and only a slip stops the ticket.
+  claim fails == any seat in 0..@lines.size { read_seat(@lines, seat) fails }
   claim if succeeds {
-    result.size == @lines.size and every seat, line in @lines { result[seat] == read_line(line) }
+    result.size == @lines.size
+      and every seat, order in result { read_seat(@lines, seat) == some(order) }
   }
 
-  @lines.map(line => read_line(line))
+  found = List.filled_by(@lines.size, seat => read_seat(@lines, seat))
+  found.map(order => order else panic("a ditto only waits for a seat with a slip"))
 }
 
-fn is_readable(line: Str) -> Bool {
-  _ = read_line(line) catch _ { return false }
-  true
+fn Draft.has_slip(self, seat: Seat) -> Bool {
+  _ = read_seat(@lines, seat) catch _ { return true }
+  false
+}
+
+// Returns the lines to read back while the trainee is on the `current` seat.
+pub fn Draft.finished_lines(self, current: Seat?) -> List<Text> {
+  List.filled_by(@lines.size, seat => {
+    is_being_typed = current == seat and @refused_seat() != seat
+    copy if is_being_typed { finished_part(@lines[seat]) } else { @lines[seat] }
+  })
 }
 
 // Leaves off a last code of which only one letter has been typed so far.
-pub fn finished_part(line: Str) -> Str {
+fn finished_part(line: Str) -> Str {
   last = line.split_in(separators).last() else return line
   if last.size == 1 { line[..line.size - 1] } else { line }
 }
 
 // These are slips of the fingers and not of the memory, so the trainee gets to mend them.
-pub type Slip = unknown_code(Text) | two_dishes
+pub type Slip =
+  | unknown_code(Text)
+  | two_dishes
+  | unknown_seat(code: Text, seats: Size)
+  | two_dittos
+  | circle(Seat)
 
 pub fn Slip.message(self) -> Text {
   match self {
     :unknown_code(code) => "{code} isn't on the menu"
     :two_dishes => "a seat gets only one dish"
+    :unknown_seat(code, seats) => "{code} isn't a seat from =1 to ={seats}"
+    :two_dittos => "a seat gets only one ditto"
+    :circle(source) => "={source + 1} leads back to this seat"
   }
 }
+
+// Returns a seat's whole order, or none if its ditto leads to another seat's slip. It fails only
+// for a slip of the seat's own.
+pub fn read_seat(lines: [Text], seat: Seat) -> Order? {
+  line = parse_line(lines[seat], lines.size)
+  source = line.ditto else return line.own
+  if leads_to(lines, source, seat, lines.size) { fail Slip.circle(source) }
+  spell_out(lines, seat, lines.size)
+}
+
+// Dittos may go in a circle, so this and `spell_out` give up after `limit` seats.
+fn leads_to(lines: [Text], seat: Seat, goal: Seat, limit: Size) -> Bool {
+  if limit == 0 { return false }
+  if seat == goal { return true }
+  line = parse_line(lines[seat], lines.size) catch _ { return false }
+  line.ditto is some(source) and leads_to(lines, source, goal, limit - 1)
+}
+
+fn spell_out(lines: [Text], seat: Seat, limit: Size) -> Order? {
+  if limit == 0 { return none }
+  line = parse_line(lines[seat], lines.size) catch _ { return none }
+  source = line.ditto else return line.own
+  line.applied_to(try spell_out(lines, source, limit - 1))
+}
+
+// What one seat's line says. `own` is the dish and the changes that are written on it.
+data Line { ditto: Seat? = none, own: Order = Order {} }
+
+fn Line.applied_to(self, copied: Order) -> Order {
+  Order { dish: @own.dish else copied.dish, changes: copied.changes.union(@own.changes) }
+}
+
+type Code = item(Item) | ditto(Seat)
 
 const separators = ascii_set(" ,")
 
-pub fn read_line(line: Str) -> Order {
-  var items = List<Item>()
-  for code in line.split_in(separators) {
-    if code.is_empty() { continue }
-    items.push(menu.item_for(code) else fail Slip.unknown_code(code))
+fn parse_line(text: Str, seats: Size) -> Line {
+  var codes = List<Code>()
+  for word in text.split_in(separators) {
+    if not word.is_empty() { codes.push(parse_code(word, seats)) }
   }
 
-  order_of(items) else fail Slip.two_dishes
+  line_of(codes)
 }
 
-// Returns none if there are two dishes.
-fn order_of(items: [Item]) -> Order? {
-  // None of this depends on where an item is in the list.
-  claim (result is none) == (items.count(item => item is :dish(_)) > 1)
-  claim if result is some(order) {
-    every dish: Dish { (order.dish == some(dish)) == items.has(:dish(dish)) }
+fn parse_code(word: Str, seats: Size) -> Code {
+  if word.strip_prefix("=") is some(digits) {
+    if digits.parse_digits(10) is some(number) and 1 <= number <= seats {
+      return :ditto(number - 1)
+    }
+
+    fail Slip.unknown_seat(word, seats)
   }
 
-  claim if result is some(order) {
-    every change: Change { order.changes.has(change) == items.has(:change(change)) }
-  }
+  :item(menu.item_for(word) else fail Slip.unknown_code(word))
+}
 
-  var order = Order {}
-  for item in items {
-    match item {
-      :dish(_) if order.dish is not none => return none
-      :dish(dish) => order.dish = dish
-      :change(change) => _ = order.changes.add(change)
+fn line_of(codes: [Code]) -> Line {
+  // None of this depends on where a code is in the list.
+  claim fails
+    == (codes.count(code => code is :item(:dish(_))) > 1
+      or codes.count(code => code is :ditto(_)) > 1)
+  claim if succeeds {
+    every dish: Dish {
+      (result.own.dish == some(dish)) == codes.has(:item(:dish(dish)))
     }
   }
 
-  order
+  claim if succeeds {
+    every change: Change {
+      result.own.changes.has(change) == codes.has(:item(:change(change)))
+    }
+  }
+
+  claim if succeeds {
+    every seat: Seat { (result.ditto == some(seat)) == codes.has(:ditto(seat)) }
+  }
+
+  var line = Line {}
+  for code in codes {
+    match code {
+      :item(:dish(_)) if line.own.dish is not none => fail Slip.two_dishes
+      :item(:dish(dish)) => line.own.dish = dish
+      :item(:change(change)) => _ = line.own.changes.add(change)
+      :ditto(_) if line.ditto is not none => fail Slip.two_dittos
+      :ditto(seat) => line.ditto = seat
+    }
+  }
+
+  line
 }
 
-pub proof fn item_order_never_matters(typed: [Item], shuffled: [Item]) {
+pub proof fn item_order_never_matters(typed: [Code], shuffled: [Code]) {
   require is_permutation(typed, shuffled)
-  claim order_of(typed) == order_of(shuffled)
+  claim (line_of(typed) fails) == (line_of(shuffled) fails)
+  claim if line_of(typed) returns line { line_of(shuffled) == line }
 }

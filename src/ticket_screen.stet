@@ -22,7 +22,8 @@ pub fn show(diners: [Diner], edit draft: Draft) -> Bool {
   ui.scroll("ticket", takes_focus: false, () => {
     ui.panel("Kitchen ticket", padding: (1, 0), () => ui.with_size(height: :fit, (columns, _) => {
       is_wide = columns >= columns_needed
-      for seat, diner in diners { seat_row(seat, diner, edit draft, is_wide) }
+      finished = draft.finished_lines(current_seat(diners.size))
+      for seat, diner in diners { seat_row(seat, diner, edit draft, finished, is_wide) }
       ui.text(how_to_type, style: widgets.muted)
       if not is_wide { advice(draft) }
       ui.row(gap: 2, () => {
@@ -48,8 +49,12 @@ fn focus_place(place: Size, seats: Size) {
 
 pub fn focus_seat(seat: Seat) { ui.focus(input_name(seat)) }
 
+fn current_seat(seats: Size) -> Seat? {
+  List.filled_by(seats, seat => ui.has_focus(input_name(seat))).find(true)
+}
+
 fn move_between_seats(seats: Size) {
-  place = List.filled_by(seats, seat => ui.has_focus(input_name(seat))).find(true) else seats
+  place = current_seat(seats) else seats
   if ui.is_pressed(:down, help: "next seat") { focus_place(min(place + 1, seats), seats) }
   if ui.is_pressed(:up, help: "back") { focus_place(max(place - 1, 0), seats) }
 
@@ -62,11 +67,8 @@ fn move_between_seats(seats: Size) {
   })
 }
 
-fn seat_row(seat: Seat, diner: Diner, edit draft: Draft, is_wide: Bool) {
+fn seat_row(seat: Seat, diner: Diner, edit draft: Draft, finished: [Text], is_wide: Bool) {
   is_current = ui.has_focus(input_name(seat))
-  line = copy draft.lines[seat]
-  is_being_typed = is_current and draft.refused_seat() != seat
-  finished = if is_being_typed { ticket.finished_part(line) } else { line }
   ui.row(gap: 1, () => {
     style = if is_current { widgets.current } else { Style {} }
     ui.label(" {seat + 1} {diner.title}", style: style, width: :fixed(9))
@@ -75,18 +77,21 @@ fn seat_row(seat: Seat, diner: Diner, edit draft: Draft, is_wide: Bool) {
       focus_place(seat + 1, draft.lines.size)
     }
 
-    if is_wide { read_back(finished) }
+    if is_wide { read_back(finished, seat) }
   })
 
-  if not is_wide and not finished.is_blank() { ui.row(padding: (1, 0), () => read_back(finished)) }
+  if not is_wide and not finished[seat].is_blank() {
+    ui.row(padding: (1, 0), () => read_back(finished, seat))
+  }
 }
 
-fn read_back(line: Str) {
-  order = ticket.read_line(line) catch slip {
+fn read_back(lines: [Text], seat: Seat) {
+  order = ticket.read_seat(lines, seat) catch slip {
     return ui.text(slip.message(), style: widgets.wrong, width: :fill)
   }
 
-  ui.text(order.in_words(), style: widgets.muted, width: :fill)
+  words = order?.in_words() else "waiting for another seat"
+  ui.text(words, style: widgets.muted, width: :fill)
 }
 
 fn advice(draft: Draft) {

@@ -67,7 +67,7 @@ test "a refusal shows the seat and the reason, wherever the slip is in its line"
   line = List.filled_by(3, _ => "{each("ra", "np", "x", "é", " ", ",")}").join("")
   var trainee = at_sample_ticket()
   screen = unwrapped(trainee.press("{seat + 1}{line}3\r\r"))
-  _ = ticket.read_line(line) catch slip {
+  _ = ticket.read_seat([line], 0) catch slip {
     expect screen.contains("Not sent. Check seat {seat + 1}.") and screen.contains(slip.message())
     return
   }
