@@ -62,6 +62,8 @@ pub type Slip =
   | unknown_seat(code: Text, seats: Size)
   | two_dittos
   | circle(Seat)
+  | unknown_change(Text)
+  | no_ditto
 
 pub fn Slip.message(self) -> Text {
   match self {
@@ -70,6 +72,8 @@ pub fn Slip.message(self) -> Text {
     :unknown_seat(code, seats) => "{code} isn't a seat from =1 to ={seats}"
     :two_dittos => "a seat gets only one ditto"
     :circle(source) => "={source + 1} leads back to this seat"
+    :unknown_change(code) => "{code} doesn't name a change"
+    :no_ditto => "- needs a ditto on its line"
   }
 }
 
@@ -98,13 +102,14 @@ fn spell_out(lines: [Text], seat: Seat, limit: Size) -> Order? {
 }
 
 // What one seat's line says. `own` is the dish and the changes that are written on it.
-data Line { ditto: Seat? = none, own: Order = Order {} }
+data Line { ditto: Seat? = none, removed: Set<Change> = Set(), own: Order = Order {} }
 
 fn Line.applied_to(self, copied: Order) -> Order {
-  Order { dish: @own.dish else copied.dish, changes: copied.changes.union(@own.changes) }
+  kept = copied.changes.difference(@removed)
+  Order { dish: @own.dish else copied.dish, changes: kept.union(@own.changes) }
 }
 
-type Code = item(Item) | ditto(Seat)
+type Code = item(Item) | ditto(Seat) | removal(Change)
 
 const separators = ascii_set(" ,")
 
@@ -126,6 +131,11 @@ fn parse_code(word: Str, seats: Size) -> Code {
     fail Slip.unknown_seat(word, seats)
   }
 
+  if word.strip_prefix("-") is some(code) {
+    some(:change(change)) = menu.item_for(code) else fail Slip.unknown_change(word)
+    return :removal(change)
+  }
+
   :item(menu.item_for(word) else fail Slip.unknown_code(word))
 }
 
@@ -133,7 +143,8 @@ fn line_of(codes: [Code]) -> Line {
   // None of this depends on where a code is in the list.
   claim fails
     == (codes.count(code => code is :item(:dish(_))) > 1
-      or codes.count(code => code is :ditto(_)) > 1)
+      or codes.count(code => code is :ditto(_)) > 1
+      or (codes.any(code => code is :removal(_)) and not codes.any(code => code is :ditto(_))))
   claim if succeeds {
     every dish: Dish {
       (result.own.dish == some(dish)) == codes.has(:item(:dish(dish)))
@@ -150,6 +161,10 @@ fn line_of(codes: [Code]) -> Line {
     every seat: Seat { (result.ditto == some(seat)) == codes.has(:ditto(seat)) }
   }
 
+  claim if succeeds {
+    every change: Change { result.removed.has(change) == codes.has(:removal(change)) }
+  }
+
   var line = Line {}
   for code in codes {
     match code {
@@ -158,9 +173,11 @@ fn line_of(codes: [Code]) -> Line {
       :item(:change(change)) => _ = line.own.changes.add(change)
       :ditto(_) if line.ditto is not none => fail Slip.two_dittos
       :ditto(seat) => line.ditto = seat
+      :removal(change) => _ = line.removed.add(change)
     }
   }
 
+  if line.ditto is none and not line.removed.is_empty() { fail Slip.no_ditto }
   line
 }
 

@@ -67,3 +67,86 @@ test "a circle that's mended on another line no longer stops the ticket" {
   draft.lines[1] = "ra"
   expect draft.refused_seat() is none
 }
+
+expect spelled(["ra np xe", "=1 -xe", "-NP =2 -gf"]) == ["RA NP XE", "RA NP", "RA"]
+expect spelled(["ra xe", "=1 -xe -xe", "=2 xe"]) == ["RA XE", "RA", "RA XE"]
+expect spelled(["ra xe -xe"]) fails :no_ditto
+
+test "only a change can be taken off" {
+  word = each("-", "-x", "-ra", "-zz", "-1", "--xe", "-=1", "-xe-np", "-é")
+  expect spelled(["ra xe", "=1 {word}"]) fails :unknown_change(_)
+}
+
+test "a change that's both typed and taken off stays, in either order" {
+  expect spelled([each("ra", "ra np"), each("=1 np -np", "=1 -np np")])[1] == "RA NP"
+}
+
+data Written { ditto: Size?, dish: Dish?, added: List<Change>, removed: List<Change> }
+
+fn Written.codes(self) -> List<Text> {
+  var codes = @added.map(change => Item.change(change).code())
+  if @dish is some(dish) { codes.push(dish.code) }
+  if @ditto is some(seat) {
+    codes += ["={seat + 1}"] + @removed.map(change => "-{change.code}")
+  }
+
+  codes
+}
+
+// A plain model, which rewrites each ditto of a plain line as a plain line until no more can be.
+fn rewritten(take pad: List<Written>) -> List<Written> {
+  for _ in 0..pad.size {
+    for seat in 0..pad.size {
+      line = copy pad[seat]
+      source = copy pad[line.ditto else continue]
+      if source.ditto is not none { continue }
+      added = source.added.filter(change => not line.removed.has(change)) + line.added
+      pad[seat] = Written { ditto: none, dish: line.dish else source.dish, added, removed: [] }
+    }
+  }
+
+  pad
+}
+
+fn expect_as_rewritten(pad: [Written], seed: u32) {
+  var rng = random.new(seed), draft = Draft.blank(pad.size)
+  for seat, line in pad {
+    var codes = line.codes()
+    rng.shuffle(edit codes)
+    draft.lines[seat] = codes.join(" ")
+  }
+
+  plain = rewritten(pad)
+  if plain.any(line => line.ditto is not none) {
+    expect draft.orders() fails :circle(_)
+  } else {
+    expect draft.orders() == Draft { lines: plain.map(line => line.codes().join(" ")) }.orders()
+  }
+}
+
+test "a ticket with dittos gives the orders of one that's spelled out" (
+  lines: List<Written>,
+  seed: u32,
+) {
+  var pad = copy lines.first_items(8), rng = random.new(seed)
+  seats = pad.size
+  for edit line in pad {
+    if line.ditto is not none { line.ditto = rng.below(seats) }
+  }
+
+  expect_as_rewritten(pad, seed)
+}
+
+test "however four seats ditto each other, they're spelled out or refused as a circle" {
+  pad = List.filled_by(4, seat => {
+    source = each(0..=4)
+    Written {
+      ditto: if source < 4 { source } else { none },
+      dish: if seat < 2 { Dish.all[seat] } else { none },
+      added: [Change.all[seat]],
+      removed: [Change.all[(seat + 1) % 4]],
+    }
+  })
+
+  expect_as_rewritten(pad, 1)
+}
