@@ -36,6 +36,14 @@ pub fn at_sample_ticket(size: (Int, Int) = (80, 24)) -> Player {
   trainee
 }
 
+// Returns a player at the blank ticket of seed 3's first table, which wants "CM NP XE NG", "SO VG"
+// and "PH NP XE XN".
+pub fn at_seed_3(size: (Int, Int) = (80, 24)) -> Player {
+  var trainee = Player.new(App.new(3, 3), size)
+  _ = trainee.press(" ".repeat(6))
+  trainee
+}
+
 // Returns a player whose second ticket has just lost two amendments, and made them the weak spot.
 pub fn at_weak_spot(size: (Int, Int) = (80, 24), can_save: Bool = true) -> Player {
   var trainee = Player { ..Player.new(App.new(3, 3), size), can_save }

@@ -55,6 +55,20 @@ fn finished_part(line: Str) -> Str {
   if last.size == 1 { line[..line.size - 1] } else { line }
 }
 
+// Returns the position in `after` at which the edit that made it from `before` ended.
+fn end_of_edit(before: Str, after: Str) -> Size {
+  var same: Size = 0
+  while same < min(before.size, after.size) and before[same] == after[same] { same += 1 }
+  same + max(after.size - before.size, 0)
+}
+
+// Returns the digit that an edit added to a line, unless that went right after a "=".
+pub fn stray_digit(before: Str, after: Str) -> Int? {
+  if after.size != before.size + 1 { return none }
+  at = end_of_edit(before, after) - 1
+  if after.get(at - 1) == '=' { none } else { Int(try after[at].to_digit(10)) }
+}
+
 // These are slips of the fingers and not of the memory, so the trainee gets to mend them.
 pub type Slip =
   | unknown_code(Text)

@@ -150,3 +150,17 @@ test "however four seats ditto each other, they're spelled out or refused as a c
 
   expect_as_rewritten(pad, 1)
 }
+
+test stray_digit {
+  "=", "=1"       => none
+  "= ph", "=1 ph" => none
+  "=1", "=21"     => none
+  "=1", "=1 "     => none
+  "=1", "=1"      => none
+  "=1 2", "=12"   => none
+  "=1", "=11"     => 1
+  "=1", "=12"     => 2
+  "= ", "= 3"     => 3
+  "=", "4="       => 4
+  "=1 é", "=1 é0" => 0
+}

@@ -35,7 +35,7 @@ pub fn show(diners: [Diner], edit draft: Draft) -> Bool {
     widgets.menu_card()
   })
 
-  move_between_seats(diners.size)
+  move_between_seats(draft.lines)
 
   // A space between codes would press the button, and the n of "np" would then skip the review.
   ui.intercept_keys(event => event is :key(:char(' '), _) and ui.has_focus(send_button))
@@ -53,16 +53,23 @@ fn current_seat(seats: Size) -> Seat? {
   List.filled_by(seats, seat => ui.has_focus(input_name(seat))).find(true)
 }
 
-fn move_between_seats(seats: Size) {
+fn jump_to(number: Int, seats: Size) {
+  if 1 <= number <= seats { focus_seat(number - 1) }
+}
+
+fn move_between_seats(lines: [Text]) {
+  seats = lines.size
   place = current_seat(seats) else seats
   if ui.is_pressed(:down, help: "next seat") { focus_place(min(place + 1, seats), seats) }
   if ui.is_pressed(:up, help: "back") { focus_place(max(place - 1, 0), seats) }
 
-  // No code has a digit in it, so a digit is free to mean a seat.
+  // Only a ditto has a digit in it, so on any other line a digit is free to mean a seat.
+  has_ditto = place < seats and lines[place].contains("=")
   ui.intercept_keys(event => {
     :key(:char(typed), :plain) = event else return false
     number = typed.to_digit(10) else return false
-    if 1 <= number <= seats { focus_seat(number - 1) }
+    if has_ditto { return false }
+    jump_to(number, seats)
     true
   })
 }
@@ -72,16 +79,26 @@ fn seat_row(seat: Seat, diner: Diner, edit draft: Draft, finished: [Text], is_wi
   ui.row(gap: 1, () => {
     style = if is_current { widgets.current } else { Style {} }
     ui.label(" {seat + 1} {diner.title}", style: style, width: :fixed(9))
-    width: ui.Length = if is_wide { :fixed(18) } else { :fill }
-    if ui.text_input(input_name(seat), edit draft.lines[seat], width: width) {
-      focus_place(seat + 1, draft.lines.size)
-    }
-
+    seat_input(seat, edit draft, if is_wide { :fixed(18) } else { :fill })
     if is_wide { read_back(finished, seat) }
   })
 
   if not is_wide and not finished[seat].is_blank() {
     ui.row(padding: (1, 0), () => read_back(finished, seat))
+  }
+}
+
+fn seat_input(seat: Seat, edit draft: Draft, width: ui.Length) {
+  before = copy draft.lines[seat]
+  if ui.text_input(input_name(seat), edit draft.lines[seat], width: width) {
+    focus_place(seat + 1, draft.lines.size)
+  }
+
+  // An input doesn't say where its cursor is. So a line with a ditto is given every digit, and one
+  // that didn't land after a "=" is taken out again.
+  if ticket.stray_digit(before, draft.lines[seat]) is some(number) {
+    draft.lines[seat] = before
+    jump_to(number, draft.lines.size)
   }
 }
 

@@ -1,5 +1,5 @@
 import ./app { App }
-import ./player { Player, at_sample_ticket, unwrapped }
+import ./player { Player, at_sample_ticket, at_seed_3, unwrapped }
 
 test "the seats and the codes can be typed in any order" {
   keys = each(
@@ -94,4 +94,128 @@ test "a change of layout keeps the lines and the place" {
   expect unwrapped(trainee.press(" np")).contains("2 Omar ra np ramen, no peanuts")
   trainee.session.resize((80, 24))
   expect trainee.press(" xe\r\r\r").contains("A perfect ticket!")
+}
+
+const first_two = "cm np xe ng\rso vg\r"
+const home = "\x1b[H"
+const left = "\x1b[D"
+const right = "\x1b[C"
+const delete = "\x1b[3~"
+
+test "a ditto is read back as a whole order, and reviewed in plain codes" {
+  var trainee = at_seed_3()
+  line = each("=1 ph xn -ng", "=1,PH,XN,-NG", "=1 ph xn -ng -gf", "-ng xn ph =1")
+  screen = unwrapped(trainee.press(first_two + line))
+  expect screen.contains("3 Farid {line} pho, no peanuts, extra egg, extra noodles")
+
+  review = unwrapped(trainee.press("\r\r"))
+  expect review.contains("A perfect ticket!") and review.contains("Dishes 3/3 · Changes 7/7")
+  expect review.contains("Farid PH NP XE XN PH NP XE XN") and not review.contains("=")
+}
+
+test "a ditto is marked, sized, reviewed and recorded as if it were spelled out" {
+  (line, plain) =
+    each(("=1 ph xn -ng", "ph np xe xn"), ("=1", "cm np xe ng"), ("=1 ph xn -ng -np", "ph xe xn"))
+
+  var trainee = at_seed_3(), other = at_seed_3()
+  expect trainee.press("{first_two}{line}\r\r") == other.press("{first_two}{plain}\r\r")
+  for keys in ["\x1b[B", "\x1b[B", right, right, right, "n"] {
+    expect trainee.press(keys) == other.press(keys)
+  }
+
+  expect trainee.state.record.size == 1 and trainee.state.record == other.state.record
+  expect trainee.state.shift == other.state.shift
+}
+
+test "a bare ditto is marked for each way in which the two orders differ" {
+  var trainee = at_seed_3()
+  review = unwrapped(trainee.press("{first_two}=1\r\r"))
+  expect review.contains("Close: 3 mistakes on one seat.") and review.contains("stays at 3 seats")
+  expect review.contains("Dishes 2/3 · Changes 6/8")
+  for what in ["wanted PH pho, but you sent CM", "wanted XN", "didn't want NG"] {
+    expect review.contains("Farid (seat 3) {what}")
+  }
+
+  progress = trainee.press(right.repeat(3))
+  expect progress.contains("copies 1 of 1") and progress.contains("switches 1 of 1")
+}
+
+test "taking a dietary request off a ditto misses it" {
+  var trainee = at_seed_3()
+  review = unwrapped(trainee.press("{first_two}=1 ph xn -ng -np\r\r"))
+  expect review.contains("You missed a dietary request.") and review.contains("shrinks to 2 seats")
+  expect review.contains("Dishes 3/3 · Changes 6/7") and review.contains("Mistake 1 of 1")
+  expect review.contains("Farid (seat 3) wanted NP")
+  for at, line in trainee.state.party.lines { expect review.contains(line.words) == (at < 2) }
+}
+
+test "a ditto can name a later seat, whichever is typed first" {
+  var trainee = at_seed_3()
+  keys = each("3ph np xe xn1=3 cm ng -xn2so vg", "=3 cm ng -xn3ph np xe xn2so vg")
+  expect trainee.press("{keys}\r\r\r").contains("A perfect ticket!")
+}
+
+test "a ditto can name a seat that has a ditto" {
+  var trainee = at_seed_3()
+  expect trainee.press("{first_two}=1 ph xn -ng\r\rn       ").contains("Kitchen ticket")
+  review = trainee.press("cm gf\r=1 ph\rso vg xc\r=2 cm xc -gf\r\r")
+  expect review.contains("A perfect ticket!") and review.contains("Dishes 4/4 · Changes 5/5")
+}
+
+fn lines_of(trainee: Player) -> List<Text> {
+  :writing(draft) = trainee.state.stage else panic("the ticket was sent")
+  draft.lines
+}
+
+test "a digit belongs to a ditto just when the cursor is right after its =" {
+  (keys, lines) = each(
+    ("=11ra", "ra||=1"),
+    ("=12ra", "|ra|=1"),
+    ("=139 ra", "||=1 ra"),
+    ("= 1ra", "ra||= "),
+    ("=1 ph2ra3 xn", "|ra|=1 ph xn"),
+    ("=2\x7f1", "||=1"),
+    ("=2{left}1{delete}", "||=1"),
+    ("ph{home}=1 ", "||=1 ph"),
+    ("={left}1ra", "ra||="),
+    ("=\r1ra", "ra||="),
+    ("=\r\r1", "||=1"),
+  )
+
+  var trainee = at_seed_3(each((80, 24), (30, 12)))
+  _ = trainee.press("3{keys}")
+  expect lines_of(trainee).join("|") == lines
+}
+
+test "a slip in a ditto stops the ticket, gives its reason and costs nothing" {
+  (line, reason) = each(
+    ("=", "= isn't a seat from =1 to =3"),
+    ("=0", "=0 isn't a seat from =1 to =3"),
+    ("=4", "=4 isn't a seat from =1 to =3"),
+    ("=3", "=3 leads back to this seat"),
+    ("=1 =2", "a seat gets only one ditto"),
+    ("=1 -cm", "-cm doesn't name a change"),
+    ("=1 -zz", "-zz doesn't name a change"),
+    ("=1 -n", "-n doesn't name a change"),
+    ("=1 -", "- doesn't name a change"),
+    ("=1 ph ra", "a seat gets only one dish"),
+    ("ph np xe xn -ng", "- needs a ditto on its line"),
+  )
+
+  var trainee = at_seed_3()
+  screen = unwrapped(trainee.press("{first_two}{line}\r\r"))
+  expect screen.contains("Not sent. Check seat 3.") and screen.contains("3 Farid {line} {reason}")
+  expect lines_of(trainee) == ["cm np xe ng", "so vg", line]
+  expect trainee.state.shift.tickets == 0 and trainee.state.record.is_empty()
+  expect trainee.press("\x7f".repeat(line.size) + "=1 ph xn -ng\r\r").contains("A perfect ticket!")
+}
+
+test "each seat in a circle says so, and one that leads into it waits" {
+  var trainee = at_seed_3()
+  screen = unwrapped(trainee.press("=2\r=3\r=2\r\r"))
+  expect screen.contains("Not sent. Check seat 2.") and screen.count("leads back") == 2
+  expect screen.contains("=2 waiting for another seat")
+
+  mended = trainee.press("3\x7f\x7fud xc")
+  expect not mended.contains("Not sent") and mended.count("udon, extra chili") == 3
 }
