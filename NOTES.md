@@ -30,7 +30,7 @@
 - These are slips too: `=` without the number of a seat at this table, a ditto of its own seat or one that leads back to it, a second ditto on a line (even the same one), `-` with anything but a change's code, and `-` on a line with no ditto. Codes that are run together, as in `=1ph`, are a slip.
 - A ditto that only leads to another seat's slip isn't a slip. Its words say that it's waiting, and "Not sent" names the first seat with a slip of its own. A line that can't be read leads nowhere.
 - A digit that's typed right after `=` belongs to the ditto, and any other jumps to a seat. That goes by where the cursor is, so a ditto's number can be rubbed out and typed again. A digit that would double the number, as in `=11`, always jumps. A jump from a line that has `=` leaves that line's cursor at its end, with nothing to undo.
-- A ditto or a `-` code that's still being typed isn't complained about, unless it has just stopped the ticket.
+- A ditto or a `-` code that's still being typed isn't complained about, wherever it is in its line, unless it has just stopped the ticket.
 - Space doesn't press the button that sends the ticket. Letters work in capitals too.
 - The same seed gives the same later tables only while their sizes, and the choices to practice, are the same.
 - Every seat counts as one dish in the score, even a canceled one. A change counts if it was wanted or typed.

@@ -7,6 +7,8 @@ pub data Draft {
   lines: List<Text>,
   // The seat that last stopped the ticket, and its line as it was then.
   refused: (Seat, Text)? = none,
+  // The seat that was last typed on, and the place in its line where that ended.
+  last_edit: (Seat, Size)? = none,
 }
 
 pub fn Draft.blank(seats: Size) -> Draft { Draft { lines: List.filled(seats, Text()) } }
@@ -43,10 +45,13 @@ fn Draft.has_slip(self, seat: Seat) -> Bool {
 
 // Returns the lines to read back while the trainee is on the `current` seat.
 pub fn Draft.finished_lines(self, current: Seat?) -> List<Text> {
-  List.filled_by(@lines.size, seat => {
-    is_being_typed = current == seat and @refused_seat() != seat
-    copy if is_being_typed { finished_part(@lines[seat]) } else { @lines[seat] }
-  })
+  var lines = @lines
+  if current is some(seat) and @refused_seat() != seat {
+    cursor = if @last_edit is some((edited, at)) and edited == seat { at } else { lines[seat].size }
+    lines[seat] = finished_codes(@lines[seat], cursor)
+  }
+
+  lines
 }
 
 // Leaves off a last code of which only one letter has been typed so far.
@@ -55,8 +60,23 @@ fn finished_part(line: Str) -> Str {
   if last.size == 1 { line[..line.size - 1] } else { line }
 }
 
+// Also leaves out a ditto or a "-" code that's half typed at `cursor`.
+fn finished_codes(line: Str, cursor: Size) -> Text {
+  at = line.first_bytes(cursor).bytes.count(byte => separators.has(byte))
+  word = line.split_in(separators).list()[at]
+  is_half_typed = word == "=" or (word.starts_with("-") and word.size <= 2)
+  if not is_half_typed { return finished_part(line) }
+
+  var words = finished_part(line).split_in(separators).list()
+  words[at] = ""
+
+  // The "-" codes are about to get their ditto.
+  if word == "=" and line.count("=") == 1 { words.retain(other => not other.starts_with("-")) }
+  words.join(" ")
+}
+
 // Returns the position in `after` at which the edit that made it from `before` ended.
-fn end_of_edit(before: Str, after: Str) -> Size {
+pub fn end_of_edit(before: Str, after: Str) -> Size {
   var same: Size = 0
   while same < min(before.size, after.size) and before[same] == after[same] { same += 1 }
   same + max(after.size - before.size, 0)

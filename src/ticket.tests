@@ -164,3 +164,11 @@ test stray_digit {
   "=", "4="       => 4
   "=1 é", "=1 é0" => 0
 }
+
+test "a line with no = or - is read back the same, wherever it was last typed in" (
+  line: Text,
+  cursor: Size,
+) {
+  plain = line.replace("=", "").replace("-", "")
+  expect finished_codes(plain, cursor) == finished_part(plain)
+}

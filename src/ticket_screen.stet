@@ -99,6 +99,8 @@ fn seat_input(seat: Seat, edit draft: Draft, width: ui.Length) {
   if ticket.stray_digit(before, draft.lines[seat]) is some(number) {
     draft.lines[seat] = before
     jump_to(number, draft.lines.size)
+  } else if draft.lines[seat] != before {
+    draft.last_edit = (seat, ticket.end_of_edit(before, draft.lines[seat]))
   }
 }
 

@@ -219,3 +219,42 @@ test "each seat in a circle says so, and one that leads into it waits" {
   mended = trainee.press("3\x7f\x7fud xc")
   expect not mended.contains("Not sent") and mended.count("udon, extra chili") == 3
 }
+
+// Slips and refusals are all that's red on a ticket.
+fn shows_slip(edit trainee: Player, keys: Str) -> Bool {
+  trainee.frame_after(keys).runs().any(row => row.any(run => run.style == widgets.wrong))
+}
+
+test "no slip is shown while a ditto is typed a key at a time" {
+  var trainee = at_seed_3(each((80, 24), (30, 12), (30, 40)))
+  _ = trainee.press(first_two)
+  for key in "=1 ph xn -ng".chars { expect not shows_slip(edit trainee, "{key}") }
+}
+
+test "half a ditto or half a - code is a slip once it's left" {
+  var trainee = at_seed_3()
+  expect not shows_slip(edit trainee, first_two + each("=", "-ng =", "=1 =", "=1 -", "=1 -n"))
+  expect shows_slip(edit trainee, each(" ", ",", "\r", "\x1b[A"))
+}
+
+test "a ditto or a - code can be retyped in the middle of its line, with no slip shown" {
+  var trainee = at_seed_3()
+  _ = trainee.press("{first_two}=2 -vg ph xn{home}{right}{right}")
+  for keys in ["\x7f", "1", right.repeat(4), "\x7f", "\x7f", "n", "g"] {
+    expect not shows_slip(edit trainee, keys)
+  }
+
+  expect unwrapped(trainee.press("")).contains("=1 -ng ph xn pho, no peanuts, extra egg, extra")
+}
+
+test "a - that's put before a whole code is read back at once" {
+  var trainee = at_seed_3()
+  screen = unwrapped(trainee.press("{first_two}=1 np{left}{left}-"))
+  expect screen.contains("=1 -np chow mein, extra egg, no garlic")
+}
+
+test "a ditto follows the seat that it names, even through half a code" {
+  var trainee = at_seed_3()
+  expect trainee.press("3=11ud xc n").count("udon, extra chili") == 2
+  expect trainee.press("p").count("udon, no peanuts, extra chili") == 2
+}

@@ -104,6 +104,9 @@ table Keys     | bytes: Str {
   change       | "np "
   accent       | "é"
   digit        | "4"
+  ditto        | "="
+  seat         | "2"
+  removal      | "-"
   backspace    | "\x7f"
   tab          | "\t"
   up           | "\x1b[A"
