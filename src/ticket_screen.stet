@@ -9,6 +9,7 @@ import ./widgets
 
 const send_button = "send"
 const how_to_type = "Codes go in any order. Enter moves on, and a number jumps to that seat."
+const how_to_ditto = "Ditto: =1 is the same as seat 1. Add a dish or changes. -xe takes XE off."
 
 // In a narrower panel, what's beside a line or the button gets a row of its own.
 const columns_needed = 54
@@ -30,6 +31,9 @@ pub fn show(diners: [Diner], edit draft: Draft) -> Bool {
         is_sent = ui.button(send_button, "Send to the kitchen")
         if is_wide { advice(draft) }
       })
+
+      // Any higher, this would push "Not sent" off a small screen.
+      ui.text(how_to_ditto, style: widgets.muted)
     }))
 
     widgets.menu_card()

@@ -202,9 +202,11 @@ test "a slip in a ditto stops the ticket, gives its reason and costs nothing" {
     ("ph np xe xn -ng", "- needs a ditto on its line"),
   )
 
-  var trainee = at_seed_3()
+  // On the small screen, a long line scrolls sideways.
+  (size, shown) = each(((80, 24), line), ((30, 12), line.last_bytes(14)))
+  var trainee = at_seed_3(size)
   screen = unwrapped(trainee.press("{first_two}{line}\r\r"))
-  expect screen.contains("Not sent. Check seat 3.") and screen.contains("3 Farid {line} {reason}")
+  expect screen.contains("Not sent. Check seat 3.") and screen.contains("3 Farid {shown} {reason}")
   expect lines_of(trainee) == ["cm np xe ng", "so vg", line]
   expect trainee.state.shift.tickets == 0 and trainee.state.record.is_empty()
   expect trainee.press("\x7f".repeat(line.size) + "=1 ph xn -ng\r\r").contains("A perfect ticket!")
@@ -257,4 +259,11 @@ test "a ditto follows the seat that it names, even through half a code" {
   var trainee = at_seed_3()
   expect trainee.press("3=11ud xc n").count("udon, extra chili") == 2
   expect trainee.press("p").count("udon, no peanuts, extra chili") == 2
+}
+
+test "a ditto's words and the help on dittos can be read, down to 30 by 12" {
+  var trainee = at_seed_3((each(30..=80), 12))
+  screen = unwrapped(trainee.press("{first_two}=1 ph xn -ng"))
+  expect screen.contains("pho, no peanuts, extra egg, extra noodles")
+  expect trainee.can_read(how_to_ditto)
 }
