@@ -34,6 +34,18 @@ pub fn Draft.orders(self) -> List<Order> {
       and every seat, order in result { read_seat(@lines, seat) == some(order) }
   }
 
+  // A ditto stands for the very order that's sent for its seat, wherever on the ticket that is.
+  claim if succeeds {
+    every seat, order in result {
+      parse_line(@lines[seat], @lines.size) returns line
+        and if line.ditto is some(source) {
+          is_ditto(line, result[source], order)
+        } else {
+          order == line.own
+        }
+    }
+  }
+
   found = List.filled_by(@lines.size, seat => read_seat(@lines, seat))
   found.map(order => order else panic("a ditto only waits for a seat with a slip"))
 }
@@ -114,7 +126,24 @@ pub fn Slip.message(self) -> Text {
 // Returns a seat's whole order, or none if its ditto leads to another seat's slip. It fails only
 // for a slip of the seat's own.
 pub fn read_seat(lines: [Text], seat: Seat) -> Order? {
+  // A ditto of this seat copies the same order that the seat itself gets.
+  claim if succeeds and result is some(order) {
+    if spell_out(lines, seat, lines.size - 1) returns some(copied) { copied == order }
+  }
+
+  claim if succeeds and result is some(order) {
+    parse_line(lines[seat], lines.size) returns line
+      and if line.ditto is some(source) {
+        source < lines.size
+          and spell_out(lines, source, lines.size - 1) is some(copied)
+          and is_ditto(line, copied, order)
+      } else {
+        order == line.own
+      }
+  }
+
   line = parse_line(lines[seat], lines.size)
+  proof higher_limit_agrees(lines, seat, lines.size)
   source = line.ditto else return line.own
   if leads_to(lines, source, seat, lines.size) { fail Slip.circle(source) }
   spell_out(lines, seat, lines.size)
@@ -129,10 +158,23 @@ fn leads_to(lines: [Text], seat: Seat, goal: Seat, limit: Size) -> Bool {
 }
 
 fn spell_out(lines: [Text], seat: Seat, limit: Size) -> Order? {
+  require seat < lines.size
+
   if limit == 0 { return none }
   line = parse_line(lines[seat], lines.size) catch _ { return none }
   source = line.ditto else return line.own
   line.applied_to(try spell_out(lines, source, limit - 1))
+}
+
+proof fn higher_limit_agrees(lines: [Text], seat: Seat, limit: Size) {
+  require seat < lines.size, limit > 0
+  claim if spell_out(lines, seat, limit - 1) returns some(order) {
+    if spell_out(lines, seat, limit) returns some(again) { identical(again, order) }
+  }
+
+  if limit > 1 and parse_line(lines[seat], lines.size) returns line and line.ditto is some(source) {
+    higher_limit_agrees(lines, source, limit - 1)
+  }
 }
 
 // What one seat's line says. `own` is the dish and the changes that are written on it.
@@ -143,11 +185,22 @@ fn Line.applied_to(self, copied: Order) -> Order {
   Order { dish: @own.dish else copied.dish, changes: kept.union(@own.changes) }
 }
 
+spec fn is_ditto(line: Line, copied: Order, order: Order) -> Bool {
+  order.dish == (if line.own.dish is none { copied.dish } else { line.own.dish })
+    and every change: Change {
+      order.changes.has(change)
+        == (line.own.changes.has(change)
+          or (copied.changes.has(change) and not line.removed.has(change)))
+    }
+}
+
 type Code = item(Item) | ditto(Seat) | removal(Change)
 
 const separators = ascii_set(" ,")
 
 fn parse_line(text: Str, seats: Size) -> Line {
+  claim if succeeds and result.ditto is some(source) { source < seats }
+
   var codes = List<Code>()
   for word in text.split_in(separators) {
     if not word.is_empty() { codes.push(parse_code(word, seats)) }
