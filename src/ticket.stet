@@ -94,9 +94,9 @@ pub fn end_of_edit(before: Str, after: Str) -> Size {
   same + max(after.size - before.size, 0)
 }
 
-// Returns the digit that an edit added to a line, unless that went right after a "=".
+// Returns the digit that an edit added to a line with a ditto, unless that went right after a "=".
 pub fn stray_digit(before: Str, after: Str) -> Int? {
-  if after.size != before.size + 1 { return none }
+  if after.size != before.size + 1 or not before.contains("=") { return none }
   at = end_of_edit(before, after) - 1
   if after.get(at - 1) == '=' { none } else { Int(try after[at].to_digit(10)) }
 }

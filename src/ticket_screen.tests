@@ -267,3 +267,9 @@ test "a ditto's words and the help on dittos can be read, down to 30 by 12" {
   expect screen.contains("pho, no peanuts, extra egg, extra noodles")
   expect trainee.can_read(how_to_ditto)
 }
+
+test "a digit that's pasted on a line with no ditto stays there" {
+  var trainee = at_seed_3()
+  _ = trainee.press("ra \x1b[200~2\x1b[201~ np")
+  expect lines_of(trainee) == ["ra 2 np", "", ""]
+}
