@@ -20,6 +20,9 @@ Esc quits at any time.
 
 A perfect ticket adds a seat, up to eight. A missed dietary request, or mistakes on more than one seat, takes one away, down to two. Otherwise the size stays.
 
+## Dittos
+`=1` on a seat's line means "the same as seat 1", as the ticket has it. A dish on that line replaces the ditto's, a change adds to it, and `-` with a change's code takes that off. So if seat 1 has `cm np ng`, then `=1 ph xe -ng` is pho, no peanuts, extra egg, as the words beside it say. You can ditto any other seat, even one with a ditto of its own, so long as that doesn't lead back. A number right after `=` doesn't jump. The ticket is marked as if you had spelled it out.
+
 ## The record and practice
 Progress shows your missed dietary requests and perfect tickets, in all and by date, and how many of each kind of remark you lost in the last 20 tickets. The kind with the highest share lost is your weak spot. At a practice table, about half of the diners or more end on that kind of remark. NOTES.md has the exact rules.
 
@@ -31,8 +34,9 @@ The proofs are about the drill's state, and stop where it meets words, keys, the
 - A remark changes only the speaker's order, and in just the way that it asks. A copy is the other order as it stood at that moment. A table's orders are always what its remarks add up to.
 - At every table, everyone orders, and nobody copies a diner who hasn't. Once a diner has asked for a dietary change, they never have a dish without it.
 - Each line of the talk has the right speaker, and a nod at just the diner who's copied. Its wording is only tested.
-- The order of a seat's items makes no difference. Turning typed text into those items is only tested.
-- Sending a ticket marks each seat's line against that seat's order at this table. A ticket with a slip isn't marked, keeps its lines and costs nothing. What counts as a slip is only tested.
+- The order of a seat's codes makes no difference, including a ditto and `-` codes. Turning typed text into those codes is only tested.
+- On a ticket that's sent, a seat with a ditto gets just the order that's sent for the seat that it names, without the changes that it takes off, and with its own dish and changes. Any other seat gets just what's on its line. The marks, the next size and the record come from those orders, and not from how they were written.
+- Sending a ticket marks each seat's line, spelled out, against that seat's order at this table. A ticket with a slip isn't marked, keeps its lines and costs nothing. What counts as a slip is only tested.
 - Marking finds every wrong dish, missed change and unwanted change, and nothing else. A ticket has no mistakes exactly when it matches the orders. Its score counts dishes and changes separately. That no mistake is listed twice is only tested.
 - Marking lists every missed dietary request before any other mistake, and the review opens on the first mistake. The verdict behind its headline is a missed dietary request whenever there is one. Which changes are dietary is only tested.
 - Every mistake has a replay. It's the remark that states the right answer, then each copy that carried that answer to the seat, and no other remark.
@@ -51,6 +55,8 @@ The proofs are about the drill's state, and stop where it meets words, keys, the
 - The review shows the mistakes in their proved order, each with its own replay and warning, and announces the proved size. Replays can be read in full on screens from 30 by 12 to 100 by 30.
 - Every word of the talk can be read on screens from 20 by 6. From 30 by 12, no text is cut short but the program's title. A long line of codes scrolls sideways, and is read back whole.
 - The ticket's screen gives nothing of the talk away. No typed character sends the ticket, and a refusal gives its reason.
+- Dittos are refused when they go in a circle, and are otherwise followed to the end. That's compared with a plain model, in every way that four seats can name each other and on generated tickets of up to eight.
+- A digit goes to a ditto or jumps as NOTES.md says, half a ditto or `-` code isn't complained about, and a ditto's words and its help can be read at 30 by 12.
 - Each table is a new one, and comes from the seed.
 - The record opens after a kill, a power cut or a failing disk, with every ticket that was shown as saved, once. A failed save is made up for by the next. These run on a simulated machine, and a script repeats a kill, a failed write and the lock on a real one, with 20,000 tickets.
 - A file that isn't a record, can't be used or is in use is refused and left as it was. Of two drills that start together, one gets it.
@@ -60,7 +66,7 @@ The proofs are about the drill's state, and stop where it meets words, keys, the
 - The keys, the rest of the screens, the printing of the totals, the options and the exit codes.
 
 ## What's checked as it runs
-A remark has to name seats that are at the table, a ticket has to have a line for each seat, and an invented diner has to have something to choose from. Only a bug could break these, and the drill would then end with a panic.
+A remark has to name seats that are at the table, a ticket has to have a line for each seat, every ditto on a ticket with no slip has to come to an order, and an invented diner has to have something to choose from. Only a bug could break these, and the drill would then end with a panic.
 
 ## Where things are
 | In src/ | |
