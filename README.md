@@ -29,25 +29,33 @@ Progress shows your missed dietary requests and perfect tickets, in all and by d
 With `--record FILE`, each ticket is saved before its review appears. If that fails, the review says "Not saved", and the ticket is saved with the next one, or when you quit. Only one drill can have a file at a time. The file is text: a header, and then a line of JSON for each ticket.
 
 ## What's proved
-The proofs are about the drill's state, and stop where it meets words, keys, the screen and the file. They cover the calls that return, so they don't rule out a crash.
+These rules are proved of what the drill works out. They all rest on parts that are only tested: turning typed text into codes, which changes are dietary, which kind a remark is, the wording, the options, the keys, the screens and the record's file. The proofs don't rule out a crash or a hang.
 
+The talk:
 - A remark changes only the speaker's order, and in just the way that it asks. A copy is the other order as it stood at that moment. A table's orders are always what its remarks add up to.
 - At every table, everyone orders, and nobody copies a diner who hasn't. Once a diner has asked for a dietary change, they never have a dish without it.
-- Each line of the talk has the right speaker, and a nod at just the diner who's copied. Its wording is only tested.
-- The order of a seat's codes makes no difference, including a ditto and `-` codes. Turning typed text into those codes is only tested.
-- On a ticket that's sent, a seat with a ditto gets just the order that's sent for the seat that it names, without the changes that it takes off, and with its own dish and changes. Any other seat gets just what's on its line. The marks, the next size and the record come from those orders, and not from how they were written.
-- Sending a ticket marks each seat's line, spelled out, against that seat's order at this table. A ticket with a slip isn't marked, keeps its lines and costs nothing. What counts as a slip is only tested.
+- Each line of the talk has the right speaker, and a nod at just the diner who's copied.
+
+The ticket:
+- The order of a seat's codes makes no difference, including a ditto and `-` codes.
+- A seat with a ditto is sent the same order as the seat that it names, less the changes that it takes off. Its own dish then replaces that one's, and its own changes are added. Any other seat is sent just what's on its line.
+- Each seat is marked against what its diner wanted. The marks, the next size and the record are the same whether you used dittos or spelled the orders out.
+- A ticket with a slip, such as an unknown code, isn't marked, keeps its lines and costs nothing. What counts as a slip is only tested, and so is that a good ticket is never refused.
+
+The review:
 - Marking finds every wrong dish, missed change and unwanted change, and nothing else. A ticket has no mistakes exactly when it matches the orders. Its score counts dishes and changes separately. That no mistake is listed twice is only tested.
-- Marking lists every missed dietary request before any other mistake, and the review opens on the first mistake. The verdict behind its headline is a missed dietary request whenever there is one. Which changes are dietary is only tested.
+- A missed dietary request is listed before any other mistake, and decides the headline. The review opens on the first mistake.
 - Every mistake has a replay. It's the remark that states the right answer, then each copy that carried that answer to the seat, and no other remark.
-- A remark is picked for the warning "This changed X's order, and not Y's" exactly when rule 8 in NOTES.md says so, and never for something that Y had since they first spoke.
-- The review's next size follows the rule above, and the next table has that size.
-- Each ticket that's marked is added to the shift's totals, once.
-- Each ticket that's marked is added to the end of the record in memory, once, and a refused one isn't. It has the ticket's size, next size and missed dietary requests, and whether it was perfect. Just the remarks that end a replay count as lost. Which kind a remark is, and saving the record, are only tested.
-- The first table has the size that was asked for, or else the one that the record's last review announced, or else three.
-- Each kind's lost and heard are those of the last 20 tickets. The weak spot is the one with the highest exact share, among those with three heard and one lost, and the earliest in a tie. The rest of Progress, and its wording, are only tested.
-- Asking for practice brings a table of the announced size that drills the weak spot, and does nothing if there's none. What's proved above of every table holds for it too. It's found by drawing ordinary tables and checking each, and that one turns up is only tested.
-- Printing the report only reads files.
+- The warning "This changed X's order, and not Y's" is given only if one of them had copied the other, X then asked for what you typed for Y, and Y never had that since they first spoke. It's given in every case that rule 8 in NOTES.md lists.
+- The next table grows, shrinks or stays the same by the rule above.
+
+The record and practice:
+- Each marked ticket is counted once in this run's totals, and once in the record that the drill holds in memory. A refused one isn't counted. That the record reaches its file is only tested.
+- The record has each ticket's size, next size and missed dietary requests, and whether it was perfect. A remark counts as lost just when it's the last in some mistake's replay.
+- The first table has the size that you asked for, or else the one that the record's last review announced, or else three.
+- For each kind of remark, Progress counts how many you heard and lost in the last 20 tickets. The weak spot is the kind with the highest share lost, among those with at least three heard and one lost. A tie goes to the kind that's listed first. The rest of Progress is only tested.
+- Asking for practice brings a table of the announced size, where at least half of the diners end on your weak spot (rounded down for cancellations). With no weak spot, it does nothing. The rules above hold for that table too. The drill draws ordinary tables and checks each until one suits, and that one turns up is only tested.
+- The code that prints the report writes to no file.
 
 ## What's only tested
 - The diners' words are enough for a perfect ticket. A listener that shares no code with the drill reads the screen and plays from two seats to eight.
