@@ -28,3 +28,29 @@ All of it was on the built program, in a terminal.
 - **Keys and screens:** 100 runs of random keys and resizes, with no panic, and every page of the most crowded review at 30 by 12.
 - **The record:** removed, cut, moved, replaced and added to while in use; reached through links; a pipe, a folder and a device; its own report written into it; two drills at once; four signals; ten settings of TZ; a ticket sent just after midnight; and 100,000 tickets (under a second).
 - **Not tried:** a file that the user may not read or write, a full disk or a power cut.
+
+## 2027-01-07, at 6355c6e (a second look at the same code)
+
+I looked where the review above didn't, and found two more bugs. Both are rare, and in opening a record. I found none in the drill itself. The two bugs and five questions above are still open.
+
+### Bugs
+1. **A record that's damaged near its end opens with tickets missing and no warning, and the next save erases the damaged part.** An interrupted copy or a bad disk block can leave zeros like these. I put them in by hand.
+   - Input: run `--seed 3 --record ana`, send 30 blank tickets, and quit. The file has 7,463 bytes. Write zeros over everything after the first 4,096, keeping its size. Or write them over just the 512 bytes in front of the last ticket's line, which leaves that ticket whole.
+   - Right answer: "isn't a trainee's record", exit code 1 and the file untouched, as when those 512 zeros come one line earlier. NOTES.md drops only "a last line that a crash left unfinished", and says that a file with any other damage isn't a record. Tickets are saved one at a time, so no crash of the drill takes several.
+   - What it did: `--report` exited with 0, and counted 16 tickets and 19 missed dietary requests, in place of 30 and 31. With the 512 zeros it counted 26 tickets, and the next save erased the undamaged last ticket too. Nothing was said, so a trainer wouldn't know to fetch a good copy.
+2. **An empty file that the trainee may write doesn't start a record, if they may not write its folder.** A trainer might set up a file for each trainee that way. It's refused openly, and nothing is lost.
+   - Input: `mkdir records; touch records/ana; chmod 666 records/ana; chmod 555 records`. Then run `--record records/ana`, without root's right to ignore file modes.
+   - Right answer: the drill starts. NOTES.md says that an empty file starts a new record, and this one can be read and written. Once it holds the header line, the drill saves tickets to it in that same folder.
+   - What it did: it exited with 1, saying "A save was denied, because the file's folder isn't writable", and "access is denied".
+
+### For the owner to decide
+- **Should two messages be put in a trainee's words?** If a text file has taken the record's place, quitting says "not every ticket was saved: NotARecord". And `echo | tmp/main` says "can't use the terminal: the path or the operation is invalid". Both do the right thing otherwise.
+
+### What I tried
+All of it was on the built program, in a terminal.
+- **Replays and practice:** 720 tables, with a listener of my own that mostly typed another diner's order or an earlier one. All 1,008 replays matched it word for word and in order, as did the 46 mix-up warnings, the remarks lost and the weak spot. 290 of the tables were practice at eight seats, of every kind.
+- **The mouse and editing keys:** clicks, a double click on Send, undo, cut and yank, and Ctrl-Z with a resize before `fg`. 120 runs of random clicks, wheel turns, keys and resizes gave no panic, and each record had as many new tickets as the run's totals.
+- **Screens:** I paged through every screen of an eight-seat table, with slips, practice and "Not saved", at 147 sizes from 30 by 12 to 80 by 24, on each side of the changes of layout. Nothing was cut short but the title, and a long line of codes, which scrolls sideways.
+- **Permissions and failed saves:** 11 settings of file and folder modes, and writes that fail at a file-size limit. An unsaved ticket reached the file after Esc, Ctrl-C, four signals and a closed terminal. I also followed a failed save by removing, restoring and overwriting the file, and moved the file and its folder away and back.
+- **Kills and odd input:** the record opened after each of 100 kills amid tickets sent at full speed. I also tried 15 kinds of edited or damaged record, and odd options, file names and terminal settings.
+- **Not tried:** a file that belongs to another user, a disk that's really full, or a power cut.
