@@ -1,7 +1,7 @@
 # Notes
 
 ## Open questions
-- **What should a line that both adds a change and takes it off give, as in `=1 np -np`?** Here it has the change, in either order. `-` only takes off what the ditto gave, so a dietary request that's typed is never lost.
+None.
 
 ## Rules that must always hold
 1. **A copy is the order as it stood.** "The same as hers" gives me what she had at that moment, and whatever either of us says later changes only the speaker's order.
@@ -26,11 +26,11 @@
 - A table of n seats makes n + n/2 + 1 remarks, rounded down. Diners order in no fixed seat order. There's always a copy with a change of mind after it, and somebody always eats.
 - The talk has no time limit, and there's no going back to an earlier remark.
 - A code that isn't on the menu, or a second dish on a seat, stops the ticket from being sent and costs nothing. The reason is shown by that seat. A change that's typed twice counts once. Changes with no dish can be sent, and are marked.
-- A ditto, such as `=1`, stands for the order that the ticket has for that seat now, which may come from a ditto too. A blank seat gives nothing. A dish on the line replaces the ditto's and keeps its changes, a change adds to them, and `-xe` takes that change off, if the ditto has it.
-- These are slips too: `=` without the number of a seat at this table, a ditto of its own seat or one that leads back to it, a second ditto on a line (even the same one), `-` with anything but a change's code, and `-` on a line with no ditto. Codes that are run together, as in `=1ph`, are a slip.
+- A ditto, such as `=1`, stands for the order that the ticket has for that seat now, which may come from a ditto too. A blank seat gives nothing. A dish on the line replaces the ditto's and keeps its changes, a change adds to them, and `-xe` takes that change off, if the ditto has it. `-` only takes off what the ditto gave, so `=1 np -np` keeps NP, in either order.
+- These are slips too: `=` without the number of a seat at this table, a ditto of its own seat or one that leads back to it, a second ditto on a line (even the same one), `-` with anything but a change's code, and `-` on a line with no ditto. Codes that are run together, as in `=1ph`, are a slip, even for the moment while one is typed in front of another.
 - A ditto that only leads to another seat's slip isn't a slip. Its words say that it's waiting, and "Not sent" names the first seat with a slip of its own. A line that can't be read leads nowhere.
 - A digit that's typed right after `=` belongs to the ditto, and any other jumps to a seat. That goes by where the cursor is, so a ditto's number can be rubbed out and typed again. A digit that would double the number, as in `=11`, always jumps. A jump from a line that has `=` leaves that line's cursor at its end, with nothing to undo.
-- A ditto or a `-` code that's still being typed isn't complained about, wherever it is in its line, unless it has just stopped the ticket.
+- A ditto or a `-` code that's still being typed isn't complained about, wherever it is in its line, unless it's run together with the next code or has just stopped the ticket.
 - Space doesn't press the button that sends the ticket. Letters work in capitals too.
 - The same seed gives the same later tables only while their sizes, and the choices to practice, are the same.
 - Every seat counts as one dish in the score, even a canceled one. A change counts if it was wanted or typed.
@@ -40,9 +40,10 @@
 - The weak spot is the kind with the highest share lost, of all its remarks heard in the last 20 tickets. A kind needs at least three heard and one lost. Shares are compared exactly, and a tie goes to the kind listed earlier above.
 - At a practice table, at least half of the diners have the weak kind as their own last remark. Half is rounded up, but down for cancellations. It's marked, sized and recorded like any other table.
 - A ticket's date is fixed when it's marked, in the drill's time zone. If TZ names a zone that the machine doesn't have, the date is UTC's.
-- A missing or empty file starts a new record. Refused tickets and unfinished tables aren't saved. A run starts at the size that the record's last review announced, unless `--seats` is given.
+- A missing or empty file starts a new record. Either way, that needs a folder that can be written. Refused tickets and unfinished tables aren't saved. A run starts at the size that the record's last review announced, unless `--seats` is given.
 - A ticket that wasn't saved still counts on the Progress page. It's saved with the next ticket, or on quitting. If that fails too, the drill says so on standard error.
 - If the file is removed during a run, or put back from an older copy, the next save restores every ticket. If something else takes its place, that's left alone, and reviews say "Not saved".
+- If a record in use is replaced by a copy, a second drill can open that until the first one next saves.
 - A last line that a crash left unfinished is dropped. A file with any other damage isn't a record.
 - Below 40 columns, the review shows three of its four tabs at a time. Below 34, one that offers practice doesn't list Esc, which still works.
 - The totals printed on quitting are this run's, and not the record's.

@@ -21,12 +21,12 @@ Esc quits at any time.
 A perfect ticket adds a seat, up to eight. A missed dietary request, or mistakes on more than one seat, takes one away, down to two. Otherwise the size stays.
 
 ## Dittos
-`=1` on a seat's line means "the same as seat 1", as the ticket has it. A dish on that line replaces the ditto's, a change adds to it, and `-` with a change's code takes that off. So if seat 1 has `cm np ng`, then `=1 ph xe -ng` is pho, no peanuts, extra egg, as the words beside it say. You can ditto any other seat, even one with a ditto of its own, so long as that doesn't lead back. A number right after `=` doesn't jump. The ticket is marked as if you had spelled it out.
+`=1` on a seat's line means "the same as seat 1", as the ticket has it. A dish on that line replaces the ditto's, a change adds to it, and `-` with a change's code takes that off. So if seat 1 has `cm np ng`, then `=1 ph xe -ng` is pho, no peanuts, extra egg, as the words beside it say. You can ditto any other seat, even one with a ditto of its own, so long as that doesn't lead back. `=1 np -np` keeps NP, in either order. A number right after `=` doesn't jump, unless it would double the ditto's number. Codes that are run together are a slip, even for the moment while you type one in front of another. The ticket is marked as if you had spelled it out.
 
 ## The record and practice
 Progress shows your missed dietary requests and perfect tickets, in all and by date, and how many of each kind of remark you lost in the last 20 tickets. The kind with the highest share lost is your weak spot. At a practice table, about half of the diners or more end on that kind of remark. NOTES.md has the exact rules.
 
-With `--record FILE`, each ticket is saved before its review appears. If that fails, the review says "Not saved", and the ticket is saved with the next one, or when you quit. Only one drill can have a file at a time. The file is text: a header, and then a line of JSON for each ticket.
+With `--record FILE`, each ticket is saved before its review appears. If that fails, the review says "Not saved", and the ticket is saved with the next one, or when you quit. Starting a record, even in an empty file, needs a folder that can be written. Only one drill can have a file at a time, but if it's replaced by a copy, a second drill can open that until the first one next saves. The file is text: a header, and then a line of JSON for each ticket.
 
 ## What's proved
 These rules are proved of what the drill works out. They all rest on parts that are only tested: turning typed text into codes, which changes are dietary, which kind a remark is, the wording, the options, the keys, the screens and the record's file. The proofs don't rule out a crash or a hang.
