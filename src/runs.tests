@@ -1,8 +1,8 @@
 // These tests run several copies of the program, on one simulated machine.
 import extra/tui
 import server/scenarios {
-  HostProcess, becomes_true, day, main_host, move_clock, power_loss, read_file, run_command,
-  start_command, write_file,
+  CommandResult, HostProcess, becomes_true, day, main_host, move_clock, power_loss, read_file,
+  run_command, start_command, write_file,
 }
 import ./main
 import ./record_format
@@ -247,5 +247,68 @@ test "whatever fails, the record opens, with each ticket that was shown as saved
     contents = record_format.parse(read_file("r") else "") else panic("it isn't a record")
     sizes = contents.entries.map(entry => Int(entry.seats))
     expect sizes.size > shown_as_saved and sizes == [3, 4][..sizes.size - 1] + [2]
+  })
+}
+
+// A blank ticket for a table of two, from the welcome or from its first remark.
+const blank_ticket = "     \r\r\r"
+
+// Sends 30 blank tickets to a new record, and returns the file.
+fn long_record() -> Text {
+  run = start_drill("--record r --seed 3", 3)
+  press(run, "      \r\r\r\r" + "n    \r\r\r".repeat(29) + to_progress, "Perfect tickets: 0 of 30")
+  quit(run)
+  saved = read_file("r") else panic("there's no record")
+  expect saved.size == 7463 and report().starts_with(totals(31, "0 of 30"))
+  saved
+}
+
+fn totals(missed: Int, perfect: Str) -> Text {
+  "Dietary requests missed: {missed}\nPerfect tickets: {perfect}\n"
+}
+
+fn last_line_start(saved: Str) -> Size { saved.trim_end().cut_last('\n').0.size + 1 }
+
+fn with_zeros(saved: Str, from: Size, to: Size) -> Text {
+  saved[..from] + "\0".repeat(to - from) + saved[to..]
+}
+
+test "a record with zeros over several of its last tickets is refused, and left as it was" {
+  scenarios.run(main.main, autostart: false, () => {
+    saved = long_record()
+    last = last_line_start(saved)
+    for damaged in [with_zeros(saved, 4096, saved.size), with_zeros(saved, last - 512, last)] {
+      write_file("r", damaged)
+      for arguments in ["--record r --report", "--record r"] {
+        expect run_command(arguments)
+          == CommandResult { exit_code: 1, stderr: "table-order: r isn't a trainee's record\n" }
+        expect read_file("r") == damaged
+      }
+    }
+  })
+}
+
+const left_out = "table-order: an unfinished end of r was left out"
+
+test "the report and the drill both say that an unfinished end was left out" {
+  scenarios.run(main.main, autostart: false, () => {
+    saved = long_record()
+    last = last_line_start(saved)
+    for damaged in [with_zeros(saved, last, last + 100), saved[..saved.size - 100]] {
+      write_file("r", damaged)
+      printed = run_command("--record r --report")
+      expect printed.exit_code == 0 and printed.stdout.starts_with(totals(29, "0 of 29"))
+      expect printed.stderr == "{left_out}\n"
+
+      for sends in [false, true] {
+        expect read_file("r") == damaged
+        run = start_drill("--record r --seed 3", 2)
+        if sends { press(run, blank_ticket, "Mistake 1 of") }
+        quit(run)
+        expect run.terminal_output().count(left_out) == 1
+      }
+
+      expect report().contains("Perfect tickets: 0 of 30\n")
+    }
   })
 }
