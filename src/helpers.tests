@@ -1,10 +1,22 @@
 // Short ways to write talks and tickets, for the tests.
 import time { Date }
 import ./menu { Change, Dish, Order }
+import ./record { Entry, Heard }
 import ./talk { Remark, Request, Talk, Tweak }
 import ./ticket { Draft }
 
 pub fn january(day: Int) -> Date { Date.of(2027, 1, day) else panic("there's no such day") }
+
+pub fn entry(day: Int, remarks: Size = 13) -> Entry {
+  Entry {
+    date: january(day),
+    seats: 8,
+    next_size: 8,
+    is_perfect: true,
+    dietary_missed: 0,
+    remarks: List.filled(remarks, Heard { kind: :switch, is_lost: false }),
+  }
+}
 
 pub fn ticket_of(lines: [Str]) -> List<Order> {
   Draft { lines: lines.map(line => copy line) }.orders()

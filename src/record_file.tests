@@ -1,21 +1,11 @@
 import system { FakeDisk }
-import ./helpers { january }
+import ./helpers
 import ./progress
-import ./record { Heard }
 
 with Fs, Disk, FileInfo, FileControl = FakeDisk.new()
 
 // No two of these are the same.
-fn first(count: Size) -> List<Entry> {
-  List.filled_by(count, at => Entry {
-    date: january(at + 1),
-    seats: 8,
-    next_size: 8,
-    is_perfect: true,
-    dietary_missed: 0,
-    remarks: List.filled(13, Heard { kind: :switch, is_lost: false }),
-  })
-}
+fn first(count: Size) -> List<Entry> { List.filled_by(count, at => helpers.entry(at + 1)) }
 
 fn opened_with(count: Size) -> RecordFile {
   var file = open("r").0

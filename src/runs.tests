@@ -4,6 +4,7 @@ import server/scenarios {
   CommandResult, HostProcess, becomes_true, day, main_host, move_clock, power_loss, read_file,
   run_command, start_command, write_file,
 }
+import ./helpers
 import ./main
 import ./record_format
 
@@ -309,6 +310,40 @@ test "the report and the drill both say that an unfinished end was left out" {
       }
 
       expect report().contains("Perfect tickets: 0 of 30\n")
+    }
+  })
+}
+
+// A record of nine tickets whose lines all differ in length.
+fn mixed_record() -> Text {
+  lines = List.filled_by(9, at => record_format.line(helpers.entry(at + 1, remarks: at + 4)))
+  record_format.header + lines.join("")
+}
+
+type Damage = zeros | letters | hole
+
+test "however a record is damaged, no ticket is lost without a word, nor more than a line's worth" (
+  damage: Damage,
+  size: u16,
+  spared: u8,
+) {
+  scenarios.run(main.main, autostart: false, () => {
+    saved = mixed_record()
+    to = saved.size - spared
+    from = to - size % to
+    damaged = match damage {
+      :zeros => with_zeros(saved, from, to)
+      :letters => saved[..from] + "x".repeat(to - from) + saved[to..]
+      :hole => saved[..from] + "\0" + saved[to..]
+    }
+
+    write_file("r", damaged)
+    printed = run_command("--record r --report")
+    expect read_file("r") == damaged and (printed.stderr == "") == (damaged == saved)
+    if printed.exit_code == 0 {
+      count = (printed.stdout.lines().get(1) else "").words().last()?.to_int() else 0
+      counted = saved.lines()[..=count].sum(line => line.size + 1)
+      expect damaged.size - counted <= 617
     }
   })
 }
