@@ -44,7 +44,7 @@ None.
 - A ticket that wasn't saved still counts on the Progress page. It's saved with the next ticket, or on quitting. If that fails too, the drill says so on standard error.
 - If the file is removed during a run, or put back from an older copy, the next save restores every ticket. If something else takes its place, that's left alone, and reviews say "Not saved".
 - If a record in use is replaced by a copy, a second drill can open that until the first one next saves.
-- A last line that a crash left unfinished is dropped. A file with any other damage isn't a record.
+- An unfinished end is one last line that lacks its newline or has zeros in it, and is within README.md's limit. It stays in the file until a ticket is saved. A file with any other damage isn't a record.
 - Below 40 columns, the review shows three of its four tabs at a time. Below 34, one that offers practice doesn't list Esc, which still works.
 - The totals printed on quitting are this run's, and not the record's.
 - The exit code is 0 after Esc, 130 after Ctrl-C, 1 with no terminal and 2 for a wrong option. It's 1, with the file untouched, if that isn't a record, can't be read or written, or is in use by another drill.

@@ -51,6 +51,12 @@ fn save(edit file: RecordFile?, entries: [Entry]) {
   if edit file is some(opened) { opened.save(entries) }
 }
 
+fn warn_of_end(named: cli.File, left_out: [u8]) {
+  if not left_out.is_empty() {
+    Log.line("table-order: an unfinished end of {named} was left out")
+  }
+}
+
 fn print_summary(shift: Shift) {
   if shift.tickets == 0 { return }
   Console.print("Dietary requests missed: {shift.dietary_missed}")
@@ -67,6 +73,7 @@ fn drill(options: Options, take file: RecordFile?, take earlier: List<Entry>) ->
 
   // This is the last chance for any ticket whose review said "Not saved".
   save(edit file, state.record) catch e { Log.line("table-order: not every ticket was saved: {e}") }
+  if file is some(opened) and options.record is some(named) { warn_of_end(named, opened.left_out) }
   print_summary(state.shift)
   match ending {
     :quit => 0
@@ -74,23 +81,25 @@ fn drill(options: Options, take file: RecordFile?, take earlier: List<Entry>) ->
   }
 }
 
-fn report(path: Path) -> u8 {
+fn report(named: cli.File) -> u8 {
   claim never uses files except [files.read]
 
-  for line in progress.lines(record_file.read(path)) { Console.print(line) }
+  contents = record_file.read(named.path())
+  for line in progress.lines(contents.entries) { Console.print(line) }
+  warn_of_end(named, contents.left_out)
   0
 }
 
-fn run_with_record(options: Options, path: Path) -> u8 {
-  if options.report { return report(path) }
-  (file, earlier) = record_file.open(path)
+fn run_with_record(options: Options, named: cli.File) -> u8 {
+  if options.report { return report(named) }
+  (file, earlier) = record_file.open(named.path())
   drill(options, file, earlier)
 }
 
 pub fn main() -> u8 {
   options = cli.read<Options>("table-order") catch e { return cli.report(e) }
   named = options.record else return drill(options, none, [])
-  run_with_record(options, named.path()) catch e {
+  run_with_record(options, named) catch e {
     match e {
       NotARecord(_) => io.report(1, "table-order: {named} isn't a trainee's record")
       io.Error(failure) if failure.reason is :busy =>

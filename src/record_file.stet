@@ -11,7 +11,7 @@ fn contents_of(file: io.File) -> Contents {
 }
 
 // Reads a record without its lock, which a drill may hold.
-pub fn read(path: Path) -> List<Entry> { contents_of(file_details.open_regular_file(path)).entries }
+pub fn read(path: Path) -> Contents { contents_of(file_details.open_regular_file(path)) }
 
 // A record that this drill has to itself. The lock is on the file, so it holds by any of its names,
 // and ends however the program does.
@@ -22,6 +22,8 @@ pub unique type RecordFile {
   // How many entries are safely in the file, and where they end.
   pub readonly saved: Size,
   end: Size,
+  // The unfinished end that the file was opened with, if any.
+  pub readonly left_out: List<u8>,
 }
 
 pub fn open(path: Path) -> (RecordFile, List<Entry>) {
@@ -32,11 +34,11 @@ pub fn open(path: Path) -> (RecordFile, List<Entry>) {
     log = io.open_appender(path, wait: 0s)
   }
 
-  Contents { entries, end } = contents_of(log.file)
+  Contents { entries, end, left_out } = contents_of(log.file)
 
   // A run that was killed may have left a line that isn't on the disk yet.
   log.sync()
-  (RecordFile { path, log, saved: entries.size, end }, entries)
+  (RecordFile { path, log, saved: entries.size, end, left_out }, entries)
 }
 
 // Adds the entries that the file lacks. `entries` is the whole record, so after a failure, the next
@@ -67,5 +69,5 @@ fn RecordFile.reopen(edit self, entries: [Entry]) {
   @log = none
   (file, found) = open(@path)
   if found != entries.first_items(found.size) { fail io.error(@path, :changed) }
-  self = file
+  (@log, @saved, @end) = (take file.log, file.saved, file.end)
 }

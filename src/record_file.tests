@@ -24,7 +24,7 @@ test "a missing or empty file starts a record, which the next run goes on with" 
     expect open("r").1 == first(count)
     var file = opened_with(count + 1)
     file.save(first(count + 1))
-    expect read("r") == first(count + 1)
+    expect read("r").entries == first(count + 1)
   }
 
   expect Fs.files.keys() == ["r"]
@@ -44,7 +44,7 @@ test "an open record can be read, but not opened again by any name" {
   for name in ["r", "soft", "hard"] { expect open("./{name}") fails io.Error { reason: :busy, .. } }
 
   file.save(first(2))
-  expect read("r") == first(2)
+  expect read("r").entries == first(2)
 }
 
 test "a save that failed is made up for by the next, once" {
@@ -57,12 +57,12 @@ test "a save that failed is made up for by the next, once" {
   }
 
   expect file.save(first(2)) fails io.Error { .. }
-  expect read("r") == first(1) and open("r") fails io.Error { reason: :busy, .. }
+  expect read("r").entries == first(1) and open("r") fails io.Error { reason: :busy, .. }
 
   (Fs.free_bytes, Fs.failing_syncs) = (1_000_000, 0)
   file.save(first(3))
   Disk.restart(each(0..4))
-  expect read("r") == first(3)
+  expect read("r").entries == first(3)
 }
 
 test "a line that a crash cut short makes way for the next" {
@@ -70,7 +70,7 @@ test "a line that a crash cut short makes way for the next" {
   cut_off(each(1, 100))
   expect open("r").1 == first(1)
   _ = opened_with(3)
-  expect read("r") == first(3)
+  expect read("r").entries == first(3)
 }
 
 test "a file that's removed, cut or put back from a copy gets every ticket again" {
@@ -84,7 +84,7 @@ test "a file that's removed, cut or put back from a copy gets every ticket again
   }
 
   file.save(first(3))
-  expect read("r") == first(3) and open("r") fails io.Error { reason: :busy, .. }
+  expect read("r").entries == first(3) and open("r") fails io.Error { reason: :busy, .. }
 }
 
 test "another record that takes the file's place is left alone" {
@@ -97,7 +97,7 @@ test "another record that takes the file's place is left alone" {
 
   io.rename("aside", "r")
   file.save(first(3))
-  expect read("r") == first(3)
+  expect read("r").entries == first(3)
 }
 
 test "after a power cut at any point, the record opens with all that was saved" {
@@ -115,7 +115,7 @@ test "after a power cut at any point, the record opens with all that was saved" 
   found = copy open("r").1
   expect found.size >= saved and found == first(found.size)
   _ = opened_with(10)
-  expect read("r") == first(10)
+  expect read("r").entries == first(10)
 }
 
 test "Progress is the same whether the tickets came in one run or in several" (
@@ -131,6 +131,6 @@ test "Progress is the same whether the tickets came in one run or in several" (
       in_one_run.push(entry)
     }
 
-    expect entries == in_one_run and progress.lines(read("r")) == progress.lines(in_one_run)
+    expect entries == in_one_run and progress.lines(read("r").entries) == progress.lines(in_one_run)
   }
 }

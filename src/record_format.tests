@@ -1,5 +1,11 @@
+import ./difficulty { most_seats }
 import ./helpers { january }
+import ./menu { Change }
 import ./record { Heard }
+import ./talk { Kind }
+
+const most_remarks = most_seats + most_seats / 2 + 1
+const most_missed = u8(most_seats * Change.all.count(change => change.is_dietary))
 
 fn whole(entries: [Entry]) -> Text { header + entries.map(entry => line(entry)).join("") }
 
@@ -29,11 +35,33 @@ test "a line that's cut short or has lost bytes is left out" (
   at: u16,
 ) {
   before = whole(earlier)
-  torn = line(last)
+  torn = line(Entry {
+    ..last,
+    dietary_missed: min(last.dietary_missed, most_missed),
+    remarks: last.remarks.first_items(most_remarks),
+  })
+
   kept = at % (torn.size - 1)
-  expected = Contents { entries: copy earlier[..], end: before.size }
-  expect parse(before + torn[..=kept]) == expected
-  expect parse(before + "\0".repeat(kept + 1) + torn[kept + 1..]) == expected
+  for end in [copy torn[..=kept], "\0".repeat(kept + 1) + torn[kept + 1..]] {
+    expect parse(before + end)
+      == Contents { entries: copy earlier[..], end: before.size, left_out: end.bytes }
+  }
+}
+
+test "an unfinished end can be as long as the longest line, and no longer" {
+  widest = Kind.all.map(kind => Entry {
+    date: january(7),
+    seats: most_seats,
+    next_size: most_seats,
+    is_perfect: false,
+    dietary_missed: most_missed,
+    remarks: List.filled(most_remarks, Heard { kind, is_lost: false }),
+  })
+
+  expect widest.map(entry => line(entry).size).max() == longest_line
+  last_byte = each("\0", "\n")
+  expect parse(header + "\0".repeat(616) + last_byte)?.left_out.size == 617
+  expect parse(header + "\0".repeat(617) + last_byte) is none
 }
 
 test "anything else isn't a record" {
