@@ -347,3 +347,21 @@ test "however a record is damaged, no ticket is lost without a word, nor more th
     }
   })
 }
+
+test "a last ticket counts without its newline, and the next goes on a line of its own" {
+  scenarios.run(main.main, autostart: false, () => {
+    saved = long_record()
+    write_file("r", saved.trim_end())
+    expect report().starts_with(totals(31, "0 of 30"))
+    for sends in [false, true] {
+      expect read_file("r") == saved.trim_end()
+      run = start_drill("--record r --seed 3", 2)
+      if sends { press(run, blank_ticket, "Mistake 1 of") }
+      quit(run)
+      expect not run.terminal_output().contains("table-order:")
+    }
+
+    expect report().contains("Perfect tickets: 0 of 31\n")
+    expect read_file("r")?.starts_with(saved) == true
+  })
+}
