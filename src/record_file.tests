@@ -1,3 +1,4 @@
+import json
 import system { FakeDisk }
 import ./helpers
 import ./progress
@@ -116,6 +117,53 @@ test "after a power cut at any point, the record opens with all that was saved" 
   expect found.size >= saved and found == first(found.size)
   _ = opened_with(10)
   expect read("r").entries == first(10)
+}
+
+fn text_of(entries: [Entry]) -> Text {
+  record_format.header + entries.map(entry => record_format.line(entry)).join("")
+}
+
+// Cuts the power as two short tickets are added to `text`, which has the tickets `had`.
+fn expect_survival(text: Str, had: [Entry], changes: Int, seed: Int) {
+  io.save("r", text)
+  entries = had + [helpers.entry(30, remarks: 0), helpers.entry(31, remarks: 4)]
+  Disk.power_loss_after = changes
+  var saved = had.size
+  {
+    var file = open("r").0
+    for count in had.size + 1..=entries.size {
+      file.save(entries[..count])
+      saved = count
+    }
+  } catch _ {}
+
+  Disk.restart(seed)
+  var (file, found) = open("r")
+  expect found.size >= saved and found == entries.first_items(found.size)
+  file.save(entries)
+  expect io.read_text("r") == text_of(entries)
+}
+
+test "wherever a record was cut, every whole ticket is kept, even through a power cut" (
+  lines: u8,
+  bytes: u8,
+  changes: u8,
+  seed: u8,
+) {
+  run_as_written()  // This test chooses when the power fails.
+  entries = first(lines % 9 + 1)
+  text = text_of(entries)
+  cut = text[..text.size - bytes]
+  had = entries.filter(entry => cut.contains(json.encode(entry)))
+  expect_survival(cut, had, changes % 12, seed)
+}
+
+test "a power cut at any point loses no ticket from a record whose end needs mending" {
+  // The torn line is longer than the one that replaces it, and crosses into the disk's next block.
+  had = first(7)
+  torn = record_format.line(helpers.entry(8))
+  end = each("", "\0", "\n" + torn[..500], "\n\0" + torn[1..])
+  expect_survival(text_of(had).trim_end() + end, had, each(0..12), each(0..16))
 }
 
 test "Progress is the same whether the tickets came in one run or in several" (
