@@ -12,7 +12,7 @@ None.
 6. **The drill is fair.** What the diners say is enough to write a perfect ticket, and none of it is on the screen while I type.
 7. **The next table follows how I did.** It only grows after a perfect ticket, and always has 2 to 8 seats.
 8. **I'm only told that I mixed up two diners if the talk bears it out.** "This changed X's order, and not Y's" appears exactly when one of them had copied the other, X then asked for just what I typed for Y, and Y never had that since they first spoke. It quotes the latest such remark. A dish counts if X named it, and a blank if X canceled. A change counts if X added it or took it back, even in the copy itself.
-9. **Every marked ticket is in my record just once.** However the program ends, even killed while saving, the record still opens, with every ticket whose review I saw without "Not saved".
+9. **Every marked ticket is in my record just once.** After a kill or a power cut at any moment, even while saving to a record that lacked its last newline, the record still opens, with every ticket that it had or whose review I saw without "Not saved".
 10. **Progress is the same whether I sent the tickets in one run or in several.**
 11. **A practice table drills my weak spot, and is as fair as any other.**
 12. **A ticket with dittos is marked, sized and recorded exactly as if I had spelled out every seat.** The review shows plain codes.
@@ -44,7 +44,7 @@ None.
 - A ticket that wasn't saved still counts on the Progress page. It's saved with the next ticket, or on quitting. If that fails too, the drill says so on standard error.
 - If the file is removed during a run, or put back from an older copy, the next save restores every ticket. If something else takes its place, that's left alone, and reviews say "Not saved".
 - If a record in use is replaced by a copy, a second drill can open that until the first one next saves.
-- An unfinished end is one last line that lacks its newline or has zeros in it, and is within README.md's limit. It stays in the file until a ticket is saved. A file with any other damage isn't a record.
+- An unfinished end is one last line that's cut short or has zeros in it, and is within README.md's limit. It stays in the file until a ticket is saved. A whole ticket with a zero in place of its newline counts, and the unfinished end starts at that zero. A file with any other damage isn't a record.
 - Below 40 columns, the review shows three of its four tabs at a time. Below 34, one that offers practice doesn't list Esc, which still works.
 - The totals printed on quitting are this run's, and not the record's.
 - The exit code is 0 after Esc, 130 after Ctrl-C, 1 with no terminal and 2 for a wrong option. It's 1, with the file untouched, if that isn't a record, can't be read or written, or is in use by another drill.

@@ -26,7 +26,7 @@ A perfect ticket adds a seat, up to eight. A missed dietary request, or mistakes
 ## The record and practice
 Progress shows your missed dietary requests and perfect tickets, in all and by date, and how many of each kind of remark you lost in the last 20 tickets. The kind with the highest share lost is your weak spot. At a practice table, about half of the diners or more end on that kind of remark. NOTES.md has the exact rules.
 
-With `--record FILE`, each ticket is saved before its review appears. If that fails, the review says "Not saved", and the ticket is saved with the next one, or when you quit. Starting a record, even in an empty file, needs a folder that can be written. Only one drill can have a file at a time, but if it's replaced by a copy, a second drill can open that until the first one next saves. The file is text: a header, and then a line of JSON for each ticket.
+With `--record FILE`, each ticket is saved before its review appears. If that fails, the review says "Not saved", and the ticket is saved with the next one, or when you quit. Starting a record, even in an empty file, needs a folder that can be written. Only one drill can have a file at a time, but if it's replaced by a copy, a second drill can open that until the first one next saves. The file is text: a header, and then a line of JSON for each ticket. The last ticket counts even if its newline is missing.
 
 A crash can leave the last line unfinished. An unfinished end of up to 617 bytes, the most that one ticket's line can have, is left out. The report says so on standard error, as does the drill when it ends. A file with more than that after its last good line, or with any other damage, is refused and left as it is.
 

@@ -56,10 +56,23 @@ pub fn RecordFile.save(edit self, entries: [Entry]) {
 fn RecordFile.append(edit self, entries: [Entry]) {
   edit log = @log else fail io.error(@path, :changed)
   for entry in entries[@saved..] {
-    log.cut_to(@end)  // A crash or a failed save may have left part of a line.
+    start_line(edit log, @end)
     log.add(record_format.line(entry))
     log.sync()
     (@saved, @end) = (@saved + 1, log.size)
+  }
+}
+
+// Makes way for a line after `end`. Each step is synced by itself, so that a power cut can't mix it
+// with the next.
+fn start_line(edit log: io.Appender, end: Size) {
+  // A crash or a failed save may have left part of a line.
+  has_torn_end = log.size > end
+  log.cut_to(end)
+  if has_torn_end { log.sync() }
+  if log.file.read_exact(end - 1, 1) != ['\n'] {
+    log.add("\n")
+    log.sync()
   }
 }
 

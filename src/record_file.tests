@@ -68,7 +68,7 @@ test "a save that failed is made up for by the next, once" {
 
 test "a line that a crash cut short makes way for the next" {
   _ = opened_with(2)
-  cut_off(each(1, 100))
+  cut_off(each(2, 100))
   expect open("r").1 == first(1)
   _ = opened_with(3)
   expect read("r").entries == first(3)

@@ -6,10 +6,14 @@ pub const header = "table-order record 1\n"
 
 pub fn line(entry: Entry) -> Text { json.encode(entry) + "\n" }
 
+fn entry_in(text: [u8]) -> Entry? {
+  json.decode_saved<Entry>(text) catch _ { return none }
+}
+
 // The bytes in a line for the largest table, with every value at its widest.
 const longest_line = 617
 
-// `end` is where the last whole line ends, and `left_out` is the unfinished one after it, if any.
+// `end` is where the last entry ends, with its newline if it has one. `left_out` is what follows.
 pub data Contents { entries: List<Entry>, end: Size, left_out: List<u8> = [] }
 
 // Returns none if these bytes aren't a record. Lines are saved one at a time, so only the last can
@@ -25,8 +29,15 @@ pub fn parse(saved: [u8]) -> Contents? {
   while rest.cut('\n') is (text, some(later)) {
     // A kill leaves a line without its end. A power cut can also leave zeros in it.
     if later.is_empty() and text.has(0) { break }
-    entries.push(json.decode_saved<Entry>(text) catch _ { return none })
+    entries.push(try entry_in(text))
     rest = later
+  }
+
+  // An editor can leave off the last newline, and a power cut can leave a zero in its place.
+  last = rest.cut(0).0
+  if entry_in(last) is some(entry) {
+    entries.push(entry)
+    rest = rest[last.size..]
   }
 
   if rest.size > longest_line { return none }

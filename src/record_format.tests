@@ -42,9 +42,17 @@ test "a line that's cut short or has lost bytes is left out" (
   })
 
   kept = at % (torn.size - 1)
-  for end in [copy torn[..=kept], "\0".repeat(kept + 1) + torn[kept + 1..]] {
+  for end in [copy torn[..kept], "\0".repeat(kept + 1) + torn[kept + 1..]] {
     expect parse(before + end)
       == Contents { entries: copy earlier[..], end: before.size, left_out: end.bytes }
+  }
+}
+
+test "a whole last entry counts without its newline" (earlier: List<Entry>, last: Entry) {
+  entries = earlier + [last]
+  text = copy whole(entries).trim_end()
+  for end in ["", "\0", "\0\0]}\n"] {
+    expect parse(text + end) == Contents { entries, end: text.size, left_out: end.bytes }
   }
 }
 
@@ -83,3 +91,5 @@ test "a damaged line isn't passed over, even if it's the last" {
 
 expect parse("{header}\0\n{first_line}\n") is none
 expect parse("") == Contents { entries: [], end: 0 }
+expect parse("{header}{first_line}\0\n{first_line}") is none
+expect parse(header.trim_end()) is none
