@@ -365,3 +365,35 @@ test "a last ticket counts without its newline, and the next goes on a line of i
     expect read_file("r")?.starts_with(saved) == true
   })
 }
+
+const replaced = "table-order: not every ticket was saved: something else has taken the place of r"
+
+// Returns what a drill that has ended said on standard error.
+fn warnings(run: HostProcess) -> List<Text> {
+  said = run.terminal_output().split_text("table-order:").map(part => "{part.cut('\r').0}")
+  said[1..].map(words => "table-order:{words}")
+}
+
+test "something else in the record's place is left alone, even at the same size" {
+  scenarios.run(main.main, autostart: false, () => {
+    ben = start_drill("--record ben --seed 3", 3)
+    press(ben, "      cm xe ng\rso vg\rph np xe xn\r\r", "You missed")
+    quit(ben)
+    ana = start_drill("--record r --seed 3", 3)
+    press(ana, "      cm np xe ng\rso vg\rph np xe\r\r", "Mistake 1 of")
+    (his, hers) = (read_file("ben") else "", read_file("r") else "")
+    expect his.size == 305 and hers.size == 305
+
+    other = each(his, "x".repeat(305), "hello")
+    write_file("r", other)
+    press(ana, "n     \r\r\r\r", "Not saved")
+    is_put_back = each(false, true)
+    if is_put_back { write_file("r", hers) }
+    quit(ana)
+    if is_put_back {
+      expect warnings(ana).is_empty() and report().starts_with(totals(5, "0 of 2"))
+    } else {
+      expect warnings(ana) == [replaced] and read_file("r") == other
+    }
+  })
+}
