@@ -182,3 +182,62 @@ test "Progress is the same whether the tickets came in one run or in several" (
     expect entries == in_one_run and progress.lines(read("r").entries) == progress.lines(in_one_run)
   }
 }
+
+// What another program can leave in the record's place.
+type Swap =
+  | untouched
+  | removed
+  | cut_to(u16)
+  | older_copy(tickets: u8)
+  | plain_text(extra_bytes: u8)
+  // One of its tickets has another date, and it may be cut short.
+  | other_record(ticket: u8, cut_bytes: u8)
+
+data Step { swap: Swap, is_in_place: Bool, has_room: Bool }
+
+// `saved` is the record as it was last saved. Returns whether what's left is that record's.
+fn swap_file(step: Step, saved: [Entry]) -> Bool? {
+  mine = text_of(saved)
+  (text, is_mine) = match step.swap {
+    :untouched => return none
+    :removed => {
+      io.remove("r")
+      return true
+    }
+    :cut_to(size) => (copy mine.first_bytes(size), true)
+    :older_copy(tickets) => (text_of(saved.first_items(tickets)), true)
+    :plain_text(extra_bytes) => ("x".repeat(mine.size + extra_bytes), false)
+    :other_record(ticket, cut_bytes) => {
+      other = mine.replace("{saved[ticket % saved.size].date}", "1999-01-01")
+      (copy other[..other.size - cut_bytes], false)
+    }
+  }
+
+  if step.is_in_place { Fs.files["r"] = copy text.bytes } else { io.save("r", text) }
+  is_mine
+}
+
+test "whatever is put in its place, tickets are saved to my own record, and to nothing else" (
+  steps: List<Step>,
+) {
+  run_as_written()  // This test chooses when the disk fails.
+  var file = opened_with(1), sent = 1, saved = 1, is_mine = true
+  for step in steps.first_items(8) {
+    is_mine = swap_file(step, first(saved)) else is_mine
+    before = copy Fs.files.get("r")
+    sent += 1
+    if not step.has_room { Fs.free_bytes = 30 }
+    is_saved = {
+      file.save(first(sent))
+      true
+    } catch _ {
+      false
+    }
+
+    Fs.free_bytes = 1_000_000
+    if is_saved { saved = sent }
+    if is_saved { expect io.read_text("r") == text_of(first(sent)) }
+    if step.has_room { expect is_saved == is_mine }
+    if not is_mine { expect Fs.files.get("r") == before }
+  }
+}
