@@ -397,3 +397,62 @@ test "something else in the record's place is left alone, even at the same size"
     }
   })
 }
+
+// Ends a drill in each of the ways that it handles.
+fn quit_any_way(run: HostProcess) {
+  code = each(0, 130, 129, 143)
+  match code {
+    0 => run.type_text("\x1b")
+    130 => run.type_text("\x03")
+    129 => run.signal(:hup)
+    else => run.signal(:term)
+  }
+
+  expect run.wait_for_exit(1s) == code
+}
+
+fn remove_record() {
+  _ = main_host().edit_disk(disk => disk.files.swap_remove("r"))
+}
+
+test "quitting restores a record that was removed or cut, even if no ticket was sent in that run" {
+  scenarios.run(main.main, autostart: false, () => {
+    var run = start_drill("--record r --seed 3", 3)
+    press(run, first_ticket, "A perfect ticket!")
+    if each(false, true) {
+      quit(run)
+      run = start_drill("--record r --seed 3", 4)
+    }
+
+    if each(true, false) {
+      remove_record()
+    } else {
+      write_file("r", (read_file("r") else "")[..99])
+    }
+
+    quit_any_way(run)
+    expect warnings(run).is_empty() and report().starts_with(totals(0, "1 of 1"))
+  })
+}
+
+test "quitting says that something else has taken the record's place" {
+  scenarios.run(main.main, autostart: false, () => {
+    run = start_drill("--record r --seed 3", 3)
+    press(run, first_ticket, "A perfect ticket!")
+    write_file("r", "hello")
+    quit_any_way(run)
+    expect warnings(run) == [replaced] and read_file("r") == "hello"
+  })
+}
+
+test "quitting restores the tickets that an older copy lacks" {
+  scenarios.run(main.main, autostart: false, () => {
+    run = start_drill("--record r --seed 3", 3)
+    press(run, first_ticket, "A perfect ticket!")
+    older = read_file("r") else ""
+    press(run, "n       \r\r\r\r\r", "Mistake 1 of")
+    write_file("r", older)
+    quit(run)
+    expect warnings(run).is_empty() and report().starts_with(totals(3, "1 of 2"))
+  })
+}
