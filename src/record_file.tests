@@ -193,7 +193,7 @@ type Swap =
   // One of its tickets has another date, and it may be cut short.
   | other_record(ticket: u8, cut_bytes: u8)
 
-data Step { swap: Swap, is_in_place: Bool, has_room: Bool }
+data Step { swap: Swap, is_in_place: Bool, sends_ticket: Bool, has_room: Bool }
 
 // `saved` is the record as it was last saved. Returns whether what's left is that record's.
 fn swap_file(step: Step, saved: [Entry]) -> Bool? {
@@ -225,7 +225,7 @@ test "whatever is put in its place, tickets are saved to my own record, and to n
   for step in steps.first_items(8) {
     is_mine = swap_file(step, first(saved)) else is_mine
     before = copy Fs.files.get("r")
-    sent += 1
+    if step.sends_ticket { sent += 1 }
     if not step.has_room { Fs.free_bytes = 30 }
     is_saved = {
       file.save(first(sent))
