@@ -1,7 +1,7 @@
 # Notes
 
 ## Open questions
-None.
+- **Does "all of my tickets, with more after them" include more that isn't tickets,** as after `echo hello >> ana`? Here it does, so quitting gives no warning. No ticket is lost, but the next run refuses the file until that line is taken out.
 
 ## Rules that must always hold
 1. **A copy is the order as it stood.** "The same as hers" gives me what she had at that moment, and whatever either of us says later changes only the speaker's order.
@@ -17,6 +17,8 @@ None.
 11. **A practice table drills my weak spot, and is as fair as any other.**
 12. **A ticket with dittos is marked, sized and recorded exactly as if I had spelled out every seat.** The review shows plain codes.
 13. **Dittos make no difference to a ticket with no `=` or `-` on it.**
+14. **A ticket is only shown as saved if the file holds my own record,** with that ticket and every earlier one, once each.
+15. **A file that's refused, or that isn't my record, is never changed.**
 
 ## Other rules
 - A dietary request is one of four changes that the menu marks as dietary: no peanuts, no shellfish, gluten-free and vegetarian. It counts as one for a diner who copied it, too. A late one counts, even if the diner waved it away earlier.
@@ -42,7 +44,7 @@ None.
 - A ticket's date is fixed when it's marked, in the drill's time zone. If TZ names a zone that the machine doesn't have, the date is UTC's.
 - A missing or empty file starts a new record. Either way, that needs a folder that can be written. Refused tickets and unfinished tables aren't saved. A run starts at the size that the record's last review announced, unless `--seats` is given.
 - A ticket that wasn't saved still counts on the Progress page. It's saved with the next ticket, or on quitting. If that fails too, the drill says so on standard error.
-- If the file is removed during a run, or put back from an older copy, the next save restores every ticket. If something else takes its place, that's left alone, and reviews say "Not saved".
+- During a run, a file is my record if its tickets are the first of mine, even if it's cut short inside its header. It's something else if it has a ticket that this drill hasn't written, even one just like my next, or part of another ticket where one of mine belongs.
 - If a record in use is replaced by a copy, a second drill can open that until the first one next saves.
 - An unfinished end is one last line that's cut short or has zeros in it, and is within README.md's limit. It stays in the file until a ticket is saved. A whole ticket with a zero in place of its newline counts, and the unfinished end starts at that zero. A file with any other damage isn't a record.
 - Below 40 columns, the review shows three of its four tabs at a time. Below 34, one that offers practice doesn't list Esc, which still works.

@@ -28,6 +28,8 @@ Progress shows your missed dietary requests and perfect tickets, in all and by d
 
 With `--record FILE`, each ticket is saved before its review appears. If that fails, the review says "Not saved", and the ticket is saved with the next one, or when you quit. Starting a record, even in an empty file, needs a folder that can be written. Only one drill can have a file at a time, but if it's replaced by a copy, a second drill can open that until the first one next saves. The file is text: a header, and then a line of JSON for each ticket. The last ticket counts even if its newline is missing.
 
+If the file is removed during a run, cut short or put back from an older copy, the next save restores every ticket. So does quitting, by Esc, Ctrl-C or a signal that the drill handles. If something else takes its place, that's left alone, whatever its size. Reviews then say "Not saved", and quitting gives the reason on standard error. If the file has all of your tickets with more after them, quitting leaves it alone, with no warning.
+
 A crash can leave the last line unfinished. An unfinished end of up to 617 bytes, the most that one ticket's line can have, is left out. The report says so on standard error, as does the drill when it ends. A file with more than that after its last good line, or with any other damage, is refused and left as it is.
 
 ## What's proved

@@ -12,7 +12,7 @@ import ./app { App, Shift }
 import ./difficulty { TableSize }
 import ./progress
 import ./record { Entry }
-import ./record_file { NotARecord, RecordFile }
+import ./record_file { NotARecord, RecordFile, Replaced }
 import ./view
 
 // A memory drill for servers.
@@ -51,6 +51,22 @@ fn save(edit file: RecordFile?, entries: [Entry]) {
   if edit file is some(opened) { opened.save(entries) }
 }
 
+// This is the last chance for any ticket that wasn't saved, or that the file has lost since.
+fn finish(edit file: RecordFile?, options: Options, entries: [Entry]) {
+  edit opened = file else return
+  named = options.record else panic("only --record opens a file")
+  opened.finish(entries) catch e {
+    reason: LogLine = match e {
+      Replaced(_) => "something else has taken the place of {named}"
+      io.Error(failure) => "{failure}"
+    }
+
+    Log.line("table-order: not every ticket was saved: {reason}")
+  }
+
+  warn_of_end(named, opened.left_out)
+}
+
 fn warn_of_end(named: cli.File, left_out: [u8]) {
   if not left_out.is_empty() {
     Log.line("table-order: an unfinished end of {named} was left out")
@@ -68,12 +84,11 @@ fn drill(options: Options, take file: RecordFile?, take earlier: List<Entry>) ->
   seed = options.seed else u64(Random.below(Int.max_value()))
   var state = App.new(options.seats, seed, earlier)
   ending = run_on_screen(edit state, edit file) catch e {
+    finish(edit file, options, state.record)
     return io.report(1, "table-order: can't use the terminal: {e}")
   }
 
-  // This is the last chance for any ticket whose review said "Not saved".
-  save(edit file, state.record) catch e { Log.line("table-order: not every ticket was saved: {e}") }
-  if file is some(opened) and options.record is some(named) { warn_of_end(named, opened.left_out) }
+  finish(edit file, options, state.record)
   print_summary(state.shift)
   match ending {
     :quit => 0

@@ -6,81 +6,163 @@ import ./record_format { Contents }
 
 pub data NotARecord {}
 
-fn contents_of(file: io.File) -> Contents {
-  record_format.parse(file.read_all()) else fail NotARecord {}
-}
+// Something else has taken the place of a record that's in use.
+pub data Replaced {}
+
+fn contents_of(found: [u8]) -> Contents { record_format.parse(found) else fail NotARecord {} }
+
+fn bytes_at(path: Path) -> List<u8> { file_details.open_regular_file(path).read_all() }
 
 // Reads a record without its lock, which a drill may hold.
-pub fn read(path: Path) -> Contents { contents_of(file_details.open_regular_file(path)) }
+pub fn read(path: Path) -> Contents { contents_of(bytes_at(path)) }
 
 // A record that this drill has to itself. The lock is on the file, so it holds by any of its names,
 // and ends however the program does.
 pub unique type RecordFile {
   path: Path,
-  // This is none if the file was replaced or removed, and couldn't be opened again.
+  // This is none if the file was replaced or removed, and hasn't been opened again.
   log: io.Appender?,
+  // What the file should hold. After a failed save, it may stop anywhere from `end` on.
+  expected: List<u8>,
   // How many entries are safely in the file, and where they end.
   pub readonly saved: Size,
   end: Size,
-  // The unfinished end that the file was opened with, if any.
+  // How many entries have ever been in it, even in part. No copy of it can have more.
+  written: Size,
+  // An unfinished end that was found in the file, if any.
   pub readonly left_out: List<u8>,
 }
 
 pub fn open(path: Path) -> (RecordFile, List<Entry>) {
   var log = io.open_appender(path, wait: 0s)
-  if log.size == 0 {
-    // A save leaves the whole header or none of it. It makes a new file, which needs its own lock.
-    io.save(path, record_format.header)
-    log = io.open_appender(path, wait: 0s)
-  }
-
-  Contents { entries, end, left_out } = contents_of(log.file)
+  if log.size == 0 { log = start(path, []) }
+  found = log.file.read_all()
+  Contents { entries, end, left_out } = contents_of(found)
 
   // A run that was killed may have left a line that isn't on the disk yet.
   log.sync()
-  (RecordFile { path, log, saved: entries.size, end, left_out }, entries)
+  saved = entries.size
+  (RecordFile { path, log, expected: found, saved, end, written: saved, left_out }, entries)
+}
+
+// A save leaves the whole record or none of it. It makes a new file, which needs its own lock.
+fn start(path: Path, entries: [Entry]) -> io.Appender {
+  io.save(path, record_format.header + entries.map(entry => record_format.line(entry)).join(""))
+  io.open_appender(path, wait: 0s)
 }
 
 // Adds the entries that the file lacks. `entries` is the whole record, so after a failure, the next
 // call makes up for it.
 pub fn RecordFile.save(edit self, entries: [Entry]) {
-  require @saved <= entries.size
+  require @written <= entries.size
   claim if succeeds { @saved == entries.size }
 
   @append(entries) catch io.Error { reason: :changed, .. } {
-    @reopen(entries)
+    @reopen(entries[..@written])
     @append(entries)
   }
 }
 
+// Saves for the last time. A file that has every entry is left alone, whatever comes after them,
+// and even if another drill has it.
+pub fn RecordFile.finish(edit self, entries: [Entry]) {
+  @fail_if_changed() catch io.Error { reason: :changed, .. } {
+    if @is_all_in(look_at(@path), entries) { return }
+  }
+
+  @save(entries)
+}
+
+fn RecordFile.is_all_in(self, found: [u8], entries: [Entry]) -> Bool {
+  if found.is_empty() or @written < entries.size { return false }
+  if @saved == entries.size and found.starts_with(@expected[..@end]) { return true }
+  contents = record_format.parse(found) else return false
+  contents.entries.first_items(entries.size) == entries
+}
+
 fn RecordFile.append(edit self, entries: [Entry]) {
-  edit log = @log else fail io.error(@path, :changed)
+  @fail_if_changed()
   for entry in entries[@saved..] {
-    start_line(edit log, @end)
-    log.add(record_format.line(entry))
-    log.sync()
-    (@saved, @end) = (@saved + 1, log.size)
+    if @expected[@end - 1] != '\n' { @add("\n") }
+    @written = max(@written, @saved + 1)
+    @add(record_format.line(entry))
+    @saved += 1
   }
+
+  // It may have been written over while a sync was waiting for the disk.
+  @fail_if_changed()
 }
 
-// Makes way for a line after `end`. Each step is synced by itself, so that a power cut can't mix it
-// with the next.
-fn start_line(edit log: io.Appender, end: Size) {
+// Each step is synced by itself, so that a power cut can't mix it with the next.
+fn RecordFile.add(edit self, text: Str) {
+  edit log = @log else fail io.error(@path, :changed)
+
   // A crash or a failed save may have left part of a line.
-  has_torn_end = log.size > end
-  log.cut_to(end)
+  has_torn_end = log.size > @end
+  log.cut_to(@end)
   if has_torn_end { log.sync() }
-  if log.file.read_exact(end - 1, 1) != ['\n'] {
-    log.add("\n")
-    log.sync()
+
+  @expected.truncate(@end)
+  @expected.extend(text)
+  log.add(text)
+  log.sync()
+  @end = log.size
+}
+
+// Only the bytes can tell, since a copy that's written over the file may keep its size and time.
+fn RecordFile.fail_if_changed(self) {
+  log = @log else fail io.error(@path, :changed)
+  is_at_path = io.stat(@path) is some(named) and named.is_same_file(log.file.stat())
+  found = log.file.read_all()
+  is_as_left = is_at_path and 0 < @end <= found.size and @expected.starts_with(found)
+  if not is_as_left { fail io.error(@path, :changed) }
+}
+
+// Another program has changed, replaced or removed the file. `own` is what has ever been in it.
+fn RecordFile.reopen(edit self, own: [Entry]) {
+  @log = none
+
+  // Look before locking, since something else may be in use, or not be writable.
+  _ = @recognize(look_at(@path), own)
+  var log = io.open_appender(@path, wait: 0s)
+  if is_cut_in_header(log.file.read_all()) { log = start(@path, own) }
+  found = log.file.read_all()
+  Contents { entries, end, left_out } = @recognize(found, own)
+  log.sync()
+  if entries.size == own.size and not left_out.is_empty() { @left_out = left_out }
+  (@log, @expected, @saved, @end) = (log, found, entries.size, end)
+}
+
+fn look_at(path: Path) -> List<u8> {
+  bytes_at(path) catch e {
+    match e.reason {
+      :missing => []
+      :is_folder | :not_file => fail Replaced {}
+      else => fail e
+    }
   }
 }
 
-// Another program has replaced or removed the file. What's there now is only added to if this
-// record begins with it.
-fn RecordFile.reopen(edit self, entries: [Entry]) {
-  @log = none
-  (file, found) = open(@path)
-  if found != entries.first_items(found.size) { fail io.error(@path, :changed) }
-  (@log, @saved, @end) = (take file.log, file.saved, file.end)
+fn is_cut_in_header(found: [u8]) -> Bool {
+  found.size < record_format.header.size and record_format.header.bytes.starts_with(found)
+}
+
+// Reads `found` if it's the record of `own`, an older copy of that, or one that's cut short.
+fn RecordFile.recognize(self, found: [u8], own: [Entry]) -> Contents {
+  claim if succeeds { result.entries == own.first_items(result.entries.size) }
+
+  if is_cut_in_header(found) { return Contents { entries: [], end: 0 } }
+  contents = record_format.parse(found) else fail Replaced {}
+  count = contents.entries.size
+  if contents.entries != own.first_items(count) { fail Replaced {} }
+
+  // Another trainee's record may differ only in its unfinished end.
+  is_own_end = match own.get(count) {
+    some(next) => record_format.is_torn_line(contents.left_out, next)
+    none => count > 0
+  }
+
+  was_there = @expected.starts_with(found) or @left_out.starts_with(contents.left_out)
+  if not is_own_end and not was_there { fail Replaced {} }
+  contents
 }

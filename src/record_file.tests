@@ -1,5 +1,6 @@
 import json
 import system { FakeDisk }
+import tasks
 import ./helpers
 import ./progress
 
@@ -93,7 +94,7 @@ test "another record that takes the file's place is left alone" {
   io.rename("r", "aside")
   other = record_format.header + record_format.line(first(5)[4])
   io.save("r", other)
-  expect file.save(first(2)) fails io.Error { reason: :changed, .. }
+  expect file.save(first(2)) fails Replaced {}
   expect io.read_text("r") == other
 
   io.rename("aside", "r")
@@ -228,7 +229,7 @@ test "whatever is put in its place, tickets are saved to my own record, and to n
     if step.sends_ticket { sent += 1 }
     if not step.has_room { Fs.free_bytes = 30 }
     is_saved = {
-      file.save(first(sent))
+      if step.sends_ticket { file.save(first(sent)) } else { file.finish(first(sent)) }
       true
     } catch _ {
       false
@@ -240,4 +241,79 @@ test "whatever is put in its place, tickets are saved to my own record, and to n
     if step.has_room { expect is_saved == is_mine }
     if not is_mine { expect Fs.files.get("r") == before }
   }
+}
+
+test "a record that goes on with a ticket just like my next isn't mine" {
+  var file = opened_with(1)
+  other = text_of(first(each(2, 3)))
+  io.save("r", other)
+  expect file.save(first(2)) fails Replaced {}
+  expect file.finish(first(2)) fails Replaced {}
+  expect io.read_text("r") == other
+}
+
+test "a file with all of my tickets is left alone at the end, whatever follows them" {
+  var file = opened_with(2)
+  more = each("", "\n\{", "\nhello\n", "\n" + record_format.line(helpers.entry(9)))
+  longer = text_of(first(2)).trim_end() + more
+  if each(true, false) { Fs.files["r"] = copy longer.bytes } else { io.save("r", longer) }
+  file.finish(first(2))
+  expect io.read_text("r") == longer and file.left_out.is_empty()
+}
+
+test "something else is told apart even if it's in use, read-only or a folder" {
+  var file = opened_with(1)
+  io.remove("r")
+  var other = open("ben").0
+  other.save([helpers.entry(9)])
+  match each(0..3) {
+    0 => io.rename("ben", "r")
+    1 => {
+      io.save("r", "hello")
+      file_details.chmod("r", 0o444)
+    }
+    else => io.make_folders("r")
+  }
+
+  expect file.save(first(2)) fails Replaced {}
+  expect other.saved == 1
+}
+
+test "another trainee's torn first ticket isn't taken for a new record's" {
+  var file = opened_with(0)
+  other = copy text_of([helpers.entry(9)])[..100]
+  io.save("r", other)
+  expect file.save(first(1)) fails Replaced {}
+  expect io.read_text("r") == other
+}
+
+test "a copy of my record is still mine with an unfinished end" {
+  // Another program has put spaces in it.
+  opened = text_of(first(2)).replace(",", ", ") + "\0\0\0]}\n"
+  io.save("r", opened)
+  var file = open("r").0
+  (older, has_saved) = each(
+    (opened, true),
+    (copy opened[..opened.size - 100], false),
+    (text_of(first(1)) + "\0\0" + record_format.line(first(2)[1])[2..], true),
+  )
+
+  if has_saved { file.save(first(3)) }
+  io.save("r", older)
+  file.save(first(4))
+  expect read("r").entries == first(4) and read("r").left_out.is_empty()
+}
+
+test "a ticket isn't saved if the file is written over while it's synced" {
+  var file = opened_with(1)
+  other = text_of(first(2)).replace("2027", "1999")
+  _ = tasks.all(
+    () => { expect file.save(first(2)) fails Replaced {} },
+    () => {
+      while Fs.files["r"].size < other.size { _ = tasks.yield_now() }
+      Fs.files["r"] = copy other.bytes
+    },
+  )
+
+  expect io.read_text("r") == other
 }

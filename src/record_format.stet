@@ -6,6 +6,17 @@ pub const header = "table-order record 1\n"
 
 pub fn line(entry: Entry) -> Text { json.encode(entry) + "\n" }
 
+// Returns whether this could be what a cut or a crash left of the entry's line.
+pub fn is_torn_line(text: [u8], entry: Entry) -> Bool {
+  full = line(entry)
+  if text.size > full.size { return false }
+  for at, byte in text {
+    if byte != 0 and byte != full[at] { return false }
+  }
+
+  true
+}
+
 fn entry_in(text: [u8]) -> Entry? {
   json.decode_saved<Entry>(text) catch _ { return none }
 }

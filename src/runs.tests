@@ -456,3 +456,20 @@ test "quitting restores the tickets that an older copy lacks" {
     expect warnings(run).is_empty() and report().starts_with(totals(3, "1 of 2"))
   })
 }
+
+test "quitting leaves alone a copy that a second drill has added to" {
+  scenarios.run(main.main, autostart: false, () => {
+    run = start_drill("--record r --seed 3", 3)
+    press(run, first_ticket, "A perfect ticket!")
+    saved = read_file("r") else ""
+    remove_record()
+    write_file("r", saved)
+    second = start_drill("--record r --seats 2", 2)
+    press(second, blank_ticket, "Mistake 1 of")
+    before = read_file("r")
+    for ending in each([run, second], [second, run]) {
+      quit(ending)
+      expect warnings(ending).is_empty() and read_file("r") == before and saved_tickets() == 2
+    }
+  })
+}
