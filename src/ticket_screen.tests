@@ -1,5 +1,6 @@
 import ./app { App }
-import ./player { Player, at_sample_ticket, at_seed_3, unwrapped }
+import ./difficulty { TableSize }
+import ./player { Player, at_sample_ticket, at_seed_3, page_down, unwrapped }
 
 test "the seats and the codes can be typed in any order" {
   keys = each(
@@ -272,4 +273,25 @@ test "a digit that's pasted on a line with no ditto stays there" {
   var trainee = at_seed_3()
   _ = trainee.press("ra \x1b[200~2\x1b[201~ np")
   expect lines_of(trainee) == ["ra 2 np", "", ""]
+}
+
+fn at_blank_ticket(seats: TableSize, size: (Int, Int)) -> Player {
+  var trainee = Player.new(App.new(seats, 3), size)
+  _ = trainee.press(" ".repeat(trainee.state.party.lines.size + 1))
+  trainee
+}
+
+test "on a small screen, the words of the line that's being typed are in sight" {
+  var trainee = at_blank_ticket(8, each((30, 12), (40, 20)))
+  _ = trainee.press("cm np xe ng")
+  for seat in 1..8 {
+    line = "{seat + 1} {trainee.state.party.name_at(seat)} =1 ph"
+    screen = unwrapped(trainee.press("\r=1 ph"))
+    expect screen.contains("{line} pho, no peanuts, extra egg, no garlic")
+  }
+
+  expect unwrapped(trainee.press(" zz")).contains("8 Omar =1 ph zz zz isn't on the menu")
+  expect trainee.can_read("NG no garlic") and not trainee.press("").contains("Omar")
+  screen = unwrapped(trainee.press("\x7f"))
+  expect screen.contains("8 Omar =1 ph z pho, no peanuts, extra egg, no garlic")
 }
