@@ -1,6 +1,6 @@
 import ./app { App }
 import ./difficulty { TableSize }
-import ./player { Player, at_sample_ticket, at_seed_3, page_down, unwrapped }
+import ./player { Columns, Player, at_sample_ticket, at_seed_3, page_down, unwrapped }
 
 test "the seats and the codes can be typed in any order" {
   keys = each(
@@ -294,4 +294,81 @@ test "on a small screen, the words of the line that's being typed are in sight" 
   expect trainee.can_read("NG no garlic") and not trainee.press("").contains("Omar")
   screen = unwrapped(trainee.press("\x7f"))
   expect screen.contains("8 Omar =1 ph z pho, no peanuts, extra egg, no garlic")
+}
+
+table Key     | bytes: Str        | is_move: Bool {
+  enter       | "\r"              | true
+  tab         | "\t"              | true
+  back_tab    | "\x1b[Z"          | true
+  up          | "\x1b[A"          | true
+  down        | "\x1b[B"          | true
+  first_seat  | "1"               | true
+  middle_seat | "5"               | true
+  last_seat   | "8"               | true
+  changes     | " ns gf vg xc xn" | false
+  half_code   | " x"              | false
+  long_slip   | "\x1b[200~zzzzzzzzzzzzzzzzzzzzzzzzzzzzzz\x1b[201~" | false
+  backspace   | "\x7f"            | false
+  clear       | "\x15"            | false
+  page_up     | "\x1b[5~"         | false
+  page_down   | "\x1b[6~"         | false
+}
+
+fn at_full_ticket(size: (Int, Int)) -> Player {
+  var trainee = at_blank_ticket(8, size)
+  _ = trainee.press("cm np xe ng" + "\r=1".repeat(7))
+  trainee
+}
+
+fn focused_seat(trainee: Player) -> Seat? {
+  List.filled_by(8, seat => trainee.session.focused_name() == input_name(seat)).find(true)
+}
+
+// The line has to be followed by all of its words, or else be on the top row.
+fn expect_in_sight(edit trainee: Player, seat: Seat) {
+  rows = trainee.press("").lines().map(row => unwrapped(row))
+  :writing(draft) = trainee.state.stage else panic("the ticket was sent")
+  words = {
+    ticket.read_seat(draft.finished_lines(seat), seat)?.in_words() else "waiting for another seat"
+  } catch slip {
+    slip.message()
+  }
+
+  label = "{seat + 1} {trainee.state.party.name_at(seat)}"
+  at = rows.find_where(row => row.starts_with(label)) else panic("the line is out of sight")
+  expect at == 1 or rows[at..].join("").replace(" ", "").contains(words.replace(" ", ""))
+}
+
+test "every move and edit brings the line and its words into sight" (
+  keys: List<Key>,
+  columns: Columns,
+  extra_rows: u8,
+) {
+  var trainee = at_full_ticket((columns, 12 + extra_rows % 10))
+  for key in keys.first_items(20) {
+    before = lines_of(trainee)
+    _ = trainee.press(key.bytes)
+    if trainee.state.stage is :reviewing(_) { return }
+    if focused_seat(trainee) is some(seat) {
+      if key.is_move or lines_of(trainee) != before { expect_in_sight(edit trainee, seat) }
+    } else {
+      expect trainee.session.focused_name() == send_button
+    }
+  }
+}
+
+test "a jump after paging shows the words, even from the same seat" {
+  var trainee = at_full_ticket(each((30, 12), (62, 12)))
+  _ = trainee.press(each("", "\x15cm np xe ng") + each(Key.page_up, Key.page_down).bytes.repeat(3))
+  seat = each(0, 4, 7)
+  _ = trainee.press("{seat + 1}")
+  expect focused_seat(trainee) == seat
+  expect_in_sight(edit trainee, seat)
+}
+
+test "a reason that's too long for the screen starts right below its line, at the top" {
+  var trainee = at_full_ticket((30, 12))
+  rows =
+    trainee.press(" \x1b[200~{"z".repeat(each(190, 400))}\x1b[201~").lines().map(row => copy row)
+  expect rows[1].contains("8 Omar") and rows[2..9].all(row => row.contains("zzz"))
 }
