@@ -47,6 +47,7 @@
 - During a run, a file is my record if its tickets are the first of mine, even if it's cut short inside its header. It's something else if it has a ticket that this drill hasn't written, even one just like my next, or part of another ticket where one of mine belongs.
 - If a record in use is replaced by a copy, a second drill can open that until the first one next saves.
 - An unfinished end is one last line that's cut short or has zeros in it, and is within README.md's limit. It stays in the file until a ticket is saved. A whole ticket with a zero in place of its newline counts, and the unfinished end starts at that zero. A file with any other damage isn't a record.
+- A resize also brings the ticket's current line and its words into sight.
 - Below 40 columns, the review shows three of its four tabs at a time. Below 34, one that offers practice doesn't list Esc, which still works.
 - The totals printed on quitting are this run's, and not the record's.
 - The exit code is 0 after Esc, 130 after Ctrl-C, 1 with no terminal and 2 for a wrong option. It's 1, with the file untouched, if that isn't a record, can't be read or written, or is in use by another drill.

@@ -8,7 +8,7 @@ A memory drill for servers, in the terminal. Invented diners order noodles one a
     tmp/main --record ana           # keep Ana's tickets in the file ana, and go on from her last size
     tmp/main --record ana --report  # print her progress, even while she's drilling
 
-It looks best on a terminal of 80 by 24 or more. Below 72 columns or 17 rows, the review shows one mistake at a time. It can all be read down to 30 by 12, where Page Down and Page Up scroll to what doesn't fit, such as the menu. It prints this run's totals when you quit, and saves nothing without `--record`.
+It looks best on a terminal of 80 by 24 or more. Below 72 columns or 17 rows, the review shows one mistake at a time. It can all be read down to 30 by 12, where Page Down and Page Up scroll to what doesn't fit, such as the menu. Moving to a seat or editing its line brings that line into sight, with all of its words or its slip's reason, or as much as fits. It prints this run's totals when you quit, and saves nothing without `--record`.
 
 | While you | Keys |
 |-|-|

@@ -3,6 +3,7 @@
 import extra/term_ui as ui
 import extra/tui { Style }
 import ./party { Diner }
+import ./scrolling { Span }
 import ./talk { Seat }
 import ./ticket { Draft }
 import ./widgets
@@ -18,32 +19,51 @@ fn input_name(seat: Seat) -> Text { "seat {seat}" }
 
 // Returns true when the trainee asks to send the ticket.
 pub fn show(diners: [Diner], edit draft: Draft) -> Bool {
-  var is_sent = false
+  var is_sent = false, top_row = draft.top_row
   ui.autofocus(input_name(0))
-  ui.scroll("ticket", takes_focus: false, () => {
+  is_moving = move_between_seats(draft.lines)
+  scrolling.following("ticket", edit top_row, () => {
+    before = copy draft.lines
+    var span = Span {}
     ui.panel("Kitchen ticket", padding: (1, 0), () => ui.with_size(height: :fit, (columns, _) => {
-      is_wide = columns >= columns_needed
-      finished = draft.finished_lines(current_seat(diners.size))
-      for seat, diner in diners { seat_row(seat, diner, edit draft, finished, is_wide) }
-      ui.text(how_to_type, style: widgets.muted)
-      if not is_wide { advice(draft) }
-      ui.row(gap: 2, () => {
-        is_sent = ui.button(send_button, "Send to the kitchen")
-        if is_wide { advice(draft) }
-      })
-
-      // Any higher, this would push "Not sent" off a small screen.
-      ui.text(how_to_ditto, style: widgets.muted)
+      span = ticket_rows(diners, edit draft, edit is_sent, columns >= columns_needed)
     }))
 
     widgets.menu_card()
+    (span, is_moving or draft.lines != before)
   })
 
-  move_between_seats(draft.lines)
+  draft.top_row = top_row
 
   // A space between codes would press the button, and the n of "np" would then skip the review.
   ui.intercept_keys(event => event is :key(:char(' '), _) and ui.has_focus(send_button))
   is_sent
+}
+
+// Returns the rows of the current seat's line and its words, or else of the button.
+fn ticket_rows(diners: [Diner], edit draft: Draft, edit is_sent: Bool, is_wide: Bool) -> Span {
+  current = current_seat(diners.size)
+  finished = draft.finished_lines(current)
+  var span = Span {}, row = 1  // The panel's border has the first row.
+  for seat, diner in diners {
+    first = row
+    row += scrolling.measure(:fit, () => seat_row(seat, diner, edit draft, finished, is_wide))
+    if seat == current { span = Span { first, end: row } }
+  }
+
+  row += scrolling.measure(:fit, () => {
+    ui.text(how_to_type, style: widgets.muted)
+    if not is_wide { advice(draft) }
+  })
+
+  ui.row(gap: 2, () => {
+    is_sent = ui.button(send_button, "Send to the kitchen")
+    if is_wide { advice(draft) }
+  })
+
+  // Any higher, this would push "Not sent" off a small screen.
+  ui.text(how_to_ditto, style: widgets.muted)
+  if ui.has_focus(send_button) { Span { first: row, end: row + 1 } } else { span }
 }
 
 // The place after the last seat is the button.
@@ -61,21 +81,26 @@ fn jump_to(number: Int, seats: Size) {
   if 1 <= number <= seats { focus_seat(number - 1) }
 }
 
-fn move_between_seats(lines: [Text]) {
+// Returns true at Up or a digit, which can lead to the seat that already has the focus.
+fn move_between_seats(lines: [Text]) -> Bool {
   seats = lines.size
   place = current_seat(seats) else seats
   if ui.is_pressed(:down, help: "next seat") { focus_place(min(place + 1, seats), seats) }
-  if ui.is_pressed(:up, help: "back") { focus_place(max(place - 1, 0), seats) }
+  var is_moving = ui.is_pressed(:up, help: "back")
+  if is_moving { focus_place(max(place - 1, 0), seats) }
 
   // Only a ditto has a digit in it, so on any other line a digit is free to mean a seat.
   has_ditto = place < seats and lines[place].contains("=")
   ui.intercept_keys(event => {
     :key(:char(typed), :plain) = event else return false
     number = typed.to_digit(10) else return false
+    is_moving = true
     if has_ditto { return false }
     jump_to(number, seats)
     true
   })
+
+  is_moving
 }
 
 fn seat_row(seat: Seat, diner: Diner, edit draft: Draft, finished: [Text], is_wide: Bool) {

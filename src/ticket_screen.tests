@@ -372,3 +372,29 @@ test "a reason that's too long for the screen starts right below its line, at th
     trainee.press(" \x1b[200~{"z".repeat(each(190, 400))}\x1b[201~").lines().map(row => copy row)
   expect rows[1].contains("8 Omar") and rows[2..9].all(row => row.contains("zzz"))
 }
+
+test "the screen stays where it is while the line and its words are in sight" {
+  var trainee = at_full_ticket(each((30, 12), (40, 20), (80, 14)))
+  wheel_down = "\x1b[<65;5;5M"
+  for (scrolls, keys) in [
+    ("", "\x1b[A\x1b[B"),
+    (wheel_down, "\x1b[H\x1b[F8"),
+    (wheel_down, " \x7f"),
+  ] {
+    before = trainee.press(scrolls)
+    expect trainee.press(keys) == before
+  }
+}
+
+test "typing leaves the menu in sight, if paging to it has left the line in sight" {
+  var trainee = at_blank_ticket(8, (80, 20))
+  expect not trainee.press("8").contains("CM chow mein")
+  expect trainee.press(page_down).contains("CM chow mein")
+  screen = trainee.press("ra np")
+  expect screen.contains("CM chow mein") and screen.contains("ramen, no peanuts")
+}
+
+test "a ticket opens at its top" {
+  var trainee = at_blank_ticket(8, each((30, 12), (80, 20)))
+  expect trainee.press("").contains("Kitchen ticket")
+}
