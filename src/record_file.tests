@@ -317,3 +317,34 @@ test "a ticket isn't saved if the file is written over while it's synced" {
 
   expect io.read_text("r") == other
 }
+
+test "a long record is restored in a few syncs, since a signal leaves little time" {
+  entries = List.filled(500, helpers.entry(1))
+  io.save("r", text_of(entries))
+  var file = open("r").0
+  cut_off(each(100, 10_000, 100_000, 250_000))
+  before = Fs.changes_tried
+  file.finish(entries)
+  expect Fs.changes_tried - before < 100 and io.read_text("r") == text_of(entries)
+}
+
+test "a long record is restored even in a folder that can't be written" {
+  io.make_folders("records")
+  var file = open("records/r").0
+  file.save(first(30))
+  file_details.chmod("records", 0o555)
+  Fs.files["records/r"].truncate(100)
+  file.finish(first(30))
+  expect io.read_text("records/r") == text_of(first(30))
+}
+
+test "a power cut while a record is restored loses nothing that it had" {
+  var file = opened_with(30)
+  kept = each(2, 27)
+  io.save("r", text_of(first(kept + 1)).trim_suffix("]}\n"))
+  Disk.power_loss_after = each(0..16)
+  file.finish(first(30)) catch _ {}
+  Disk.restart(each(0..6))
+  found = copy read("r").entries
+  expect found.size >= kept and found == first(found.size)
+}
