@@ -45,6 +45,7 @@
 - A missing or empty file starts a new record. Either way, that needs a folder that can be written. Refused tickets and unfinished tables aren't saved. A run starts at the size that the record's last review announced, unless `--seats` is given.
 - A ticket that wasn't saved still counts on the Progress page. It's saved with the next ticket, or on quitting. If that fails too, the drill says so on standard error.
 - During a run, a file is my record if its tickets are the first of mine, even if it's cut short inside its header. It's something else if it has a ticket that this drill hasn't written, even one just like my next, or part of another ticket where one of mine belongs.
+- A record that's removed, or cut inside its header, is started again, so restoring it needs a folder that can be written.
 - If a record in use is replaced by a copy, a second drill can open that until the first one next saves.
 - An unfinished end is one last line that's cut short or has zeros in it, and is within README.md's limit. It stays in the file until a ticket is saved. A whole ticket with a zero in place of its newline counts, and the unfinished end starts at that zero. A file with any other damage isn't a record.
 - A resize also brings the ticket's current line and its words into sight.

@@ -118,6 +118,9 @@ fn RecordFile.fail_if_changed(self) {
   if not is_as_left { fail io.error(@path, :changed) }
 }
 
+// Each line takes a sync, and a signal leaves only a few seconds. More are restored as a new file.
+const most_restored_by_line = 20
+
 // Another program has changed, replaced or removed the file. `own` is what has ever been in it.
 fn RecordFile.reopen(edit self, own: [Entry]) {
   @log = none
@@ -125,7 +128,14 @@ fn RecordFile.reopen(edit self, own: [Entry]) {
   // Look before locking, since something else may be in use, or not be writable.
   _ = @recognize(look_at(@path), own)
   var log = io.open_appender(@path, wait: 0s)
-  if is_cut_in_header(log.file.read_all()) { log = start(@path, own) }
+  kept = @recognize(log.file.read_all(), own)
+  if kept.end == 0 {
+    log = start(@path, own)
+  } else if own.size - kept.entries.size > most_restored_by_line {
+    // If the folder can't take a new file, the lines can still be added to this one.
+    { log = start(@path, own) } catch io.Error { reason: :denied | :full, .. } {}
+  }
+
   found = log.file.read_all()
   Contents { entries, end, left_out } = @recognize(found, own)
   log.sync()
