@@ -59,6 +59,7 @@ The record and practice:
 - The first table has the size that you asked for, or else the one that the record's last review announced, or else three.
 - For each kind of remark, Progress counts how many you heard and lost in the last 20 tickets. The weak spot is the kind with the highest share lost, among those with at least three heard and one lost. A tie goes to the kind that's listed first. The rest of Progress is only tested.
 - Asking for practice brings a table of the announced size, where at least half of the diners end on your weak spot (rounded down for cancellations). With no weak spot, it does nothing. The rules above hold for that table too. The drill draws ordinary tables and checks each until one suits, and that one turns up is only tested.
+- Reading a record never leaves out more than 617 bytes at its end. That the tickets before them are all read, and that you're told, is only tested.
 - The code that prints the report writes to no file.
 
 ## What's only tested
@@ -69,9 +70,11 @@ The record and practice:
 - The ticket's screen gives nothing of the talk away. No typed character sends the ticket, and a refusal gives its reason.
 - Dittos are refused when they go in a circle, and are otherwise followed to the end. That's compared with a plain model, in every way that four seats can name each other and on generated tickets of up to eight.
 - A digit goes to a ditto or jumps as NOTES.md says, half a ditto or `-` code isn't complained about, and a ditto's words and its help can be read at 30 by 12.
+- Every move to a seat and every edit brings its line and words into sight, on generated keys and screens from 30 by 12.
 - Each table is a new one, and comes from the seed.
-- The record opens after a kill, a power cut or a failing disk, with every ticket that was shown as saved, once. A failed save is made up for by the next. These run on a simulated machine, and a script repeats a kill, a failed write and the lock on a real one, with 20,000 tickets.
+- The record opens after a kill, a power cut or a failing disk, with every ticket that it had or that was shown as saved, once, even if it lacked its last newline. A failed save is made up for by the next. These run on a simulated machine, and a script repeats a kill, a failed write and the lock on a real one, with 20,000 tickets.
 - A file that isn't a record, can't be used or is in use is refused and left as it was. Of two drills that start together, one gets it.
+- A ticket is only shown as saved if the file holds your whole record. One that was removed, cut short or put back from an older copy is restored, and anything else is left alone. That's tried on generated runs, and by a script on a real file. A program that ignores the lock can still write in the moment between the drill's check and its save.
 - Progress is the same over one run or several, on the screen and in the report, and its dates are local.
 - A practice table has the usual number of remarks, a copy with a change of mind after it and somebody who eats, and its words are enough for a perfect ticket. Which diners end on the weak spot varies. Until `p` is used, seeds give the tables that they always did.
 - The picture puts each name by its seat number, and lights up the speaker and the diner who's nodded at.
@@ -89,7 +92,7 @@ A remark has to name seats that are at the table, a ticket has to have a line fo
 | record, progress | What's kept of each ticket, and what that says about the trainee |
 | record_format, record_file | The record as bytes, and locking and saving its file |
 | app | Where the trainee is in the drill |
-| view, talk_screen, ticket_screen, review_screen, widgets | The screens and their keys |
+| view, talk_screen, ticket_screen, review_screen, widgets, scrolling | The screens and their keys |
 | main | The options, the terminal and the report |
 
 NOTES.md has the rules, and the questions that the spec left open.
