@@ -12,7 +12,7 @@
 6. **The drill is fair.** What the diners say is enough to write a perfect ticket, and none of it is on the screen while I type.
 7. **The next table follows how I did.** It only grows after a perfect ticket, and always has 2 to 8 seats.
 8. **I'm only told that I mixed up two diners if the talk bears it out.** "This changed X's order, and not Y's" appears exactly when one of them had copied the other, X then asked for just what I typed for Y, and Y never had that since they first spoke. It quotes the latest such remark. A dish counts if X named it, and a blank if X canceled. A change counts if X added it or took it back, even in the copy itself.
-9. **Every marked ticket is in my record just once.** After a kill or a power cut at any moment, even while saving to a record that lacked its last newline, the record still opens, with every ticket that it had or whose review I saw without "Not saved".
+9. **Every marked ticket is in my record just once.** However the program ends, even by a kill or a power cut while saving to a record that lacked its last newline, the record still opens, with every ticket that it had or whose review I saw without "Not saved".
 10. **Progress is the same whether I sent the tickets in one run or in several.**
 11. **A practice table drills my weak spot, and is as fair as any other.**
 12. **A ticket with dittos is marked, sized and recorded exactly as if I had spelled out every seat.** The review shows plain codes.
