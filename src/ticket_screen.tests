@@ -398,3 +398,10 @@ test "a ticket opens at its top" {
   var trainee = at_blank_ticket(8, each((30, 12), (80, 20)))
   expect trainee.press("").contains("Kitchen ticket")
 }
+
+test "paging scrolls freely, even if it arrives together with a move or an edit" {
+  var trainee = at_full_ticket(each((30, 12), (40, 20)))
+  screen = trainee.press(each(Key.all).bytes + page_down.repeat(9))
+  expect screen.contains("NG no garlic") and trainee.press("") == screen
+  expect trainee.press("8 zz" + Key.page_up.bytes.repeat(9)).contains("Kitchen ticket")
+}
