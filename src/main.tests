@@ -2,6 +2,7 @@
 import sockets { FakeSignals }
 import system { FakeDisk, FakeEnv, FakeLog, FakeStdin, FakeStdout }
 import unix { FakeTerminal }
+import ./keyboard { ctrl_c, escape }
 import ./marking { Score, Tally }
 import ./party { Diner }
 
@@ -16,14 +17,14 @@ with Env = FakeEnv.new(),
 test "Esc quits, and the terminal is put back" {
   // If the key were lost, the program would rightly keep running.
   run_as_written()
-  Stdin.after(2s, "\x1b")
+  Stdin.after(2s, escape)
   expect main() == 0 and Terminal.mode is :normal
   expect Stdout.out.contains("ramen")
 }
 
 test "Ctrl-C isn't a success" {
   run_as_written()
-  Stdin.after(1s, "\x03")
+  Stdin.after(1s, ctrl_c)
   expect main() == 130
 }
 
@@ -42,7 +43,7 @@ test "it says so if there's no terminal" {
 test "--seats sets the size of the first table" {
   run_as_written()
   Env.arguments = ["--seats", "8"]
-  Stdin.after(1s, "\x1b")
+  Stdin.after(1s, escape)
   expect main() == 0 and Stdout.out.contains("8 seats")
 }
 
@@ -56,7 +57,7 @@ test "the shift is summed up at the end, unless no ticket was sent" {
   Env.arguments = ["--seats", "2", "--seed", "1"]
   sends = each(true, false)
   Stdin.after(1s, if sends { "     \r\r\r" } else { "     " })
-  Stdin.after(2s, "\x1b")
+  Stdin.after(2s, escape)
   expect main() == 0 and Stdout.out.contains("Perfect tickets: 0 of 1") == sends
 }
 
@@ -67,7 +68,7 @@ test "the table comes from --seed, or else from a fresh random number" {
   Env.arguments = if is_given { ["--seed", "{seed}"] } else { [] }
   if not is_given { Random.below.answer_next(seed) }
   Stdin.after(1s, " ")
-  Stdin.after(2s, "\x1b")
+  Stdin.after(2s, escape)
   expect main() == 0
   seated = App.new(3, u64(seed)).party.diners
   for diner in Diner.all { expect Stdout.out.contains(diner.title) == seated.has(diner) }

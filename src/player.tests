@@ -3,11 +3,10 @@ import random
 import extra/term_ui as ui
 import extra/tui { Frame }
 import ./app { App }
+import ./keyboard { page_down }
 import ./party { Party }
 import ./helpers { january, orders, talk_of }
 import ./view
-
-pub const page_down = "\x1b[6~"
 
 // The screens on which nothing may be cut short.
 pub type Columns = Int where 30 <= it <= 100

@@ -1,12 +1,7 @@
 import ./app { App }
 import ./difficulty { TableSize }
-import ./player { Columns, Player, Rows, at_sample_ticket, page_down, unwrapped }
-
-const up = "\x1b[A"
-const down = "\x1b[B"
-const left = "\x1b[D"
-const right = "\x1b[C"
-const page_up = "\x1b[5~"
+import ./keyboard { down, escape, left, page_down, page_up, right, up }
+import ./player { Columns, Player, Rows, at_sample_ticket, unwrapped }
 
 // Returns the positions of the remarks that are quoted on the screen.
 fn quoted(trainee: Player, screen: Str) -> List<Int> {
@@ -140,7 +135,7 @@ test "the offer of practice doesn't push a replay's first words off a narrow scr
   var trainee = after_blank_ticket(4, 0, (each(30..=50), 12))
   expect trainee.press("").contains("p practice plain orders")
   expect_readable_replays(edit trainee, 3)
-  _ = trainee.press("\x1b")
+  _ = trainee.press(escape)
   expect trainee.session.has_quit()
 }
 

@@ -5,6 +5,7 @@ import server/scenarios {
   run_command, start_command, write_file,
 }
 import ./helpers
+import ./keyboard { ctrl_c, escape, right }
 import ./main
 import ./record_format
 
@@ -12,7 +13,7 @@ with scenarios
 
 const first_ticket = "      cm np xe ng\rso vg\rph np xe xn\r\r"
 const second_ticket = "n       cm gf\rph xc\rso vg xc\rcm xc\r\r"
-const to_progress = "\x1b[C\x1b[C\x1b[C"
+const to_progress = right.repeat(3)
 
 fn screen(run: HostProcess) -> Text {
   var pane = tui.Pane.new(80, 24, 0)
@@ -37,7 +38,7 @@ fn has_started_or_ended(run: HostProcess) -> Bool {
 }
 
 fn quit(run: HostProcess) {
-  run.type_text("\x1b")
+  run.type_text(escape)
   expect run.wait_for_exit(1s) == 0
 }
 
@@ -402,8 +403,8 @@ test "something else in the record's place is left alone, even at the same size"
 fn quit_any_way(run: HostProcess) {
   code = each(0, 130, 129, 143)
   match code {
-    0 => run.type_text("\x1b")
-    130 => run.type_text("\x03")
+    0 => run.type_text(escape)
+    130 => run.type_text(ctrl_c)
     129 => run.signal(:hup)
     else => run.signal(:term)
   }

@@ -1,14 +1,18 @@
 import ./app { App }
 import ./difficulty { TableSize }
-import ./player { Columns, Player, at_sample_ticket, at_seed_3, page_down, unwrapped }
+import ./keyboard {
+  Key, ScrollingKey, backspace, clear_line, delete, down, end, home, left, page_down, page_up,
+  paste, right, up, wheel_down,
+}
+import ./player { Columns, Player, at_sample_ticket, at_seed_3, unwrapped }
 
 test "the seats and the codes can be typed in any order" {
   keys = each(
     "PH XE\rRA NP XE\r\r\r",
     "xe,ph\tnp xe ra\t\t\r",
     "2xe ra 1xe ph2np3\r\r",
-    "\x1b[Bnp ra xe\x1b[A\x1b[Aph xe\x1b[B\x1b[B\x1b[B\x1b[B\r",
-    "09ph xc\x7fe\rra np xe\r\r\r",
+    "{down}np ra xe{up}{up}ph xe{down.repeat(4)}\r",
+    "09ph xc{backspace}e\rra np xe\r\r\r",
   )
 
   var trainee = at_sample_ticket(each((80, 24), (50, 10)))
@@ -26,7 +30,7 @@ test "a ticket with a slip isn't marked until it's mended" {
   var trainee = at_sample_ticket()
   screen = trainee.press("ph xe\rra np xe ud\r\r\r")
   expect screen.contains("Not sent. Check seat 2.") and screen.contains("only one dish")
-  expect not trainee.press("\x7f\x7f").contains("Not sent")
+  expect not trainee.press("{backspace}{backspace}").contains("Not sent")
   expect trainee.press("\r\r\r").contains("Dishes 3/3 · Changes 3/3")
 }
 
@@ -98,10 +102,6 @@ test "a change of layout keeps the lines and the place" {
 }
 
 const first_two = "cm np xe ng\rso vg\r"
-const home = "\x1b[H"
-const left = "\x1b[D"
-const right = "\x1b[C"
-const delete = "\x1b[3~"
 
 test "a ditto is read back as a whole order, and reviewed in plain codes" {
   var trainee = at_seed_3()
@@ -120,7 +120,7 @@ test "a ditto is marked, sized, reviewed and recorded as if it were spelled out"
 
   var trainee = at_seed_3(), other = at_seed_3()
   expect trainee.press("{first_two}{line}\r\r") == other.press("{first_two}{plain}\r\r")
-  for keys in ["\x1b[B", "\x1b[B", right, right, right, "n"] {
+  for keys in [down, down, right, right, right, "n"] {
     expect trainee.press(keys) == other.press(keys)
   }
 
@@ -175,7 +175,7 @@ test "a digit belongs to a ditto just when the cursor is right after its =" {
     ("=139 ra", "||=1 ra"),
     ("= 1ra", "ra||= "),
     ("=1 ph2ra3 xn", "|ra|=1 ph xn"),
-    ("=2\x7f1", "||=1"),
+    ("=2{backspace}1", "||=1"),
     ("=2{left}1{delete}", "||=1"),
     ("ph{home}=1 ", "||=1 ph"),
     ("={left}1ra", "ra||="),
@@ -210,7 +210,8 @@ test "a slip in a ditto stops the ticket, gives its reason and costs nothing" {
   expect screen.contains("Not sent. Check seat 3.") and screen.contains("3 Farid {shown} {reason}")
   expect lines_of(trainee) == ["cm np xe ng", "so vg", line]
   expect trainee.state.shift.tickets == 0 and trainee.state.record.is_empty()
-  expect trainee.press("\x7f".repeat(line.size) + "=1 ph xn -ng\r\r").contains("A perfect ticket!")
+  expect trainee.press(backspace.repeat(line.size) + "=1 ph xn -ng\r\r")
+    .contains("A perfect ticket!")
 }
 
 test "each seat in a circle says so, and one that leads into it waits" {
@@ -219,7 +220,7 @@ test "each seat in a circle says so, and one that leads into it waits" {
   expect screen.contains("Not sent. Check seat 2.") and screen.count("leads back") == 2
   expect screen.contains("=2 waiting for another seat")
 
-  mended = trainee.press("3\x7f\x7fud xc")
+  mended = trainee.press("3{backspace}{backspace}ud xc")
   expect not mended.contains("Not sent") and mended.count("udon, extra chili") == 3
 }
 
@@ -237,13 +238,13 @@ test "no slip is shown while a ditto is typed a key at a time" {
 test "half a ditto or half a - code is a slip once it's left" {
   var trainee = at_seed_3()
   expect not shows_slip(edit trainee, first_two + each("=", "-ng =", "=1 =", "=1 -", "=1 -n"))
-  expect shows_slip(edit trainee, each(" ", ",", "\r", "\x1b[A"))
+  expect shows_slip(edit trainee, each(" ", ",", "\r", up))
 }
 
 test "a ditto or a - code can be retyped in the middle of its line, with no slip shown" {
   var trainee = at_seed_3()
   _ = trainee.press("{first_two}=2 -vg ph xn{home}{right}{right}")
-  for keys in ["\x7f", "1", right.repeat(4), "\x7f", "\x7f", "n", "g"] {
+  for keys in [backspace, "1", right.repeat(4), backspace, backspace, "n", "g"] {
     expect not shows_slip(edit trainee, keys)
   }
 
@@ -271,7 +272,7 @@ test "a ditto's words and the help on dittos can be read, down to 30 by 12" {
 
 test "a digit that's pasted on a line with no ditto stays there" {
   var trainee = at_seed_3()
-  _ = trainee.press("ra \x1b[200~2\x1b[201~ np")
+  _ = trainee.press("ra {paste("2")} np")
   expect lines_of(trainee) == ["ra 2 np", "", ""]
 }
 
@@ -292,26 +293,8 @@ test "on a small screen, the words of the line that's being typed are in sight" 
 
   expect unwrapped(trainee.press(" zz")).contains("8 Omar =1 ph zz zz isn't on the menu")
   expect trainee.can_read("NG no garlic") and not trainee.press("").contains("Omar")
-  screen = unwrapped(trainee.press("\x7f"))
+  screen = unwrapped(trainee.press(backspace))
   expect screen.contains("8 Omar =1 ph z pho, no peanuts, extra egg, no garlic")
-}
-
-table Key     | bytes: Str        | is_move: Bool {
-  enter       | "\r"              | true
-  tab         | "\t"              | true
-  back_tab    | "\x1b[Z"          | true
-  up          | "\x1b[A"          | true
-  down        | "\x1b[B"          | true
-  first_seat  | "1"               | true
-  middle_seat | "5"               | true
-  last_seat   | "8"               | true
-  changes     | " ns gf vg xc xn" | false
-  half_code   | " x"              | false
-  long_slip   | "\x1b[200~zzzzzzzzzzzzzzzzzzzzzzzzzzzzzz\x1b[201~" | false
-  backspace   | "\x7f"            | false
-  clear       | "\x15"            | false
-  page_up     | "\x1b[5~"         | false
-  page_down   | "\x1b[6~"         | false
 }
 
 fn at_full_ticket(size: (Int, Int)) -> Player {
@@ -340,7 +323,7 @@ fn expect_in_sight(edit trainee: Player, seat: Seat) {
 }
 
 test "every move and edit brings the line and its words into sight" (
-  keys: List<Key>,
+  keys: List<ScrollingKey>,
   columns: Columns,
   extra_rows: u8,
 ) {
@@ -350,7 +333,7 @@ test "every move and edit brings the line and its words into sight" (
     _ = trainee.press(key.bytes)
     if trainee.state.stage is :reviewing(_) { return }
     if focused_seat(trainee) is some(seat) {
-      if key.is_move or lines_of(trainee) != before { expect_in_sight(edit trainee, seat) }
+      if key.is_move() or lines_of(trainee) != before { expect_in_sight(edit trainee, seat) }
     } else {
       expect trainee.session.focused_name() == send_button
     }
@@ -359,7 +342,7 @@ test "every move and edit brings the line and its words into sight" (
 
 test "a jump after paging shows the words, even from the same seat" {
   var trainee = at_full_ticket(each((30, 12), (62, 12)))
-  _ = trainee.press(each("", "\x15cm np xe ng") + each(Key.page_up, Key.page_down).bytes.repeat(3))
+  _ = trainee.press(each("", "{clear_line}cm np xe ng") + each(page_up, page_down).repeat(3))
   seat = each(0, 4, 7)
   _ = trainee.press("{seat + 1}")
   expect focused_seat(trainee) == seat
@@ -368,18 +351,16 @@ test "a jump after paging shows the words, even from the same seat" {
 
 test "a reason that's too long for the screen starts right below its line, at the top" {
   var trainee = at_full_ticket((30, 12))
-  rows =
-    trainee.press(" \x1b[200~{"z".repeat(each(190, 400))}\x1b[201~").lines().map(row => copy row)
+  rows = trainee.press(" " + paste("z".repeat(each(190, 400)))).lines().map(row => copy row)
   expect rows[1].contains("8 Omar") and rows[2..9].all(row => row.contains("zzz"))
 }
 
 test "the screen stays where it is while the line and its words are in sight" {
   var trainee = at_full_ticket(each((30, 12), (40, 20), (80, 14)))
-  wheel_down = "\x1b[<65;5;5M"
   for (scrolls, keys) in [
-    ("", "\x1b[A\x1b[B"),
-    (wheel_down, "\x1b[H\x1b[F8"),
-    (wheel_down, " \x7f"),
+    ("", "{up}{down}"),
+    (wheel_down, "{home}{end}8"),
+    (wheel_down, " {backspace}"),
   ] {
     before = trainee.press(scrolls)
     expect trainee.press(keys) == before
@@ -401,7 +382,7 @@ test "a ticket opens at its top" {
 
 test "paging scrolls freely, even if it arrives together with a move or an edit" {
   var trainee = at_full_ticket(each((30, 12), (40, 20)))
-  screen = trainee.press(each(Key.all).bytes + page_down.repeat(9))
+  screen = trainee.press(each(Key.all.filter(key => key.scrolls)).bytes + page_down.repeat(9))
   expect screen.contains("NG no garlic") and trainee.press("") == screen
-  expect trainee.press("8 zz" + Key.page_up.bytes.repeat(9)).contains("Kitchen ticket")
+  expect trainee.press("8 zz" + page_up.repeat(9)).contains("Kitchen ticket")
 }

@@ -2,10 +2,11 @@ import codec
 import random
 import sha256
 import ./difficulty { TableSize }
+import ./keyboard { Key, WanderingKey, backspace, down, escape, page_down, right }
 import ./listener { Note, listen }
 import ./menu { Change, Dish, Order }
 import ./party { Party }
-import ./player { Columns, Player, Rows, page_down, unwrapped }
+import ./player { Columns, Player, Rows, unwrapped }
 import ./script
 
 test "the first screen gives the rules and every code" {
@@ -33,7 +34,7 @@ test "Space brings each remark, whole and by itself, and then the talk disappear
 test "Esc quits" {
   var trainee = Player.new(App.new(3, 1))
   _ = trainee.press(" ".repeat(each(0, 1, 20)))
-  _ = trainee.press("\x1b")
+  _ = trainee.press(escape)
   expect trainee.session.has_quit()
 }
 
@@ -95,38 +96,19 @@ test "the next table has the size that the review announced" {
   expect screen.contains("Table 2 · {next} seats") and screen.contains("Remark 1 of")
 }
 
-table Keys     | bytes: Str {
-  space        | " "
-  rest_of_talk | "              "
-  enter        | "\r"
-  send         | "\r\r\r\r\r\r\r\r\r"
-  dish         | "ra "
-  change       | "np "
-  accent       | "é"
-  digit        | "4"
-  ditto        | "="
-  seat         | "2"
-  removal      | "-"
-  backspace    | "\x7f"
-  tab          | "\t"
-  up           | "\x1b[A"
-  down         | "\x1b[B"
-  right        | "\x1b[C"
-  left         | "\x1b[D"
-  page_down    | "\x1b[6~"
-  next         | "n"
-  practice     | "p"
-}
-
-test "no keys break it, on a screen of any size" (steps: List<Keys>, columns: u8, rows: u8) {
+test "no keys break it, on a screen of any size" (
+  steps: List<WanderingKey>,
+  columns: u8,
+  rows: u8,
+) {
   var trainee = Player.new(App.new(3, 1), (Int(columns), Int(rows) / 4))
-  _ = trainee.press(Keys.rest_of_talk.bytes.repeat(steps.size % 2))
+  _ = trainee.press(Key.rest_of_talk.bytes.repeat(steps.size % 2))
   for keys in steps.first_items(30) { _ = trainee.press(keys.bytes) }
   expect not trainee.session.has_quit()
 }
 
 test "whatever is pressed, the ticket's screen is the same after two different talks" (
-  steps: List<Keys>,
+  steps: List<WanderingKey>,
   seed: u64,
 ) {
   var one = player.at_sample_ticket(), rng = random.new(seed)
@@ -164,11 +146,9 @@ fn expect_whole_table(seats: TableSize, seed: u64, sent: Order, size: (Int, Int)
   expect_whole(edit trainee, "")
   for _ in 0..=trainee.state.party.lines.size { expect_whole(edit trainee, " ") }
   expect_whole(edit trainee, "{sent.shorthand()}\r".repeat(seats) + "1 zz{seats}\r\r")
-  expect_whole(edit trainee, "\x7f\x7f{seats}\r\r")
+  expect_whole(edit trainee, "{backspace}{backspace}{seats}\r\r")
   expect trainee.state.stage is :reviewing(_)
-  for keys in [Keys.down, Keys.down, Keys.right, Keys.right, Keys.right] {
-    expect_whole(edit trainee, keys.bytes)
-  }
+  for keys in [down, down, right, right, right] { expect_whole(edit trainee, keys) }
 }
 
 test "nothing is cut short at any table, on any screen from 30 by 12" (
@@ -226,7 +206,7 @@ test "with no weak spot, practice isn't offered, and p does nothing" {
 test "every page offers to practice the weak spot, and p brings a table that drills it" {
   var trainee = player.at_weak_spot(each((30, 12), (80, 24)))
   expect trainee.press("").contains("You missed a dietary request.")
-  expect trainee.press(Keys.right.bytes.repeat(each(0..4))).contains("p practice amendments")
+  expect trainee.press(right.repeat(each(0..4))).contains("p practice amendments")
 
   expect trainee.press(each("p", "P")).contains("Table 3 · 3 seats")
   remarks = trainee.state.party.talk.remarks
@@ -248,7 +228,7 @@ test "a practice table's ticket looks like any other, and is marked, sized and r
   _ = trainee.press("p")
   review = serve_perfectly(edit trainee, 3)
   expect review.contains("A perfect ticket!") and review.contains("grows to 4 seats")
-  expect trainee.press(Keys.right.bytes.repeat(2)).contains("Perfect tickets: 2 of 3")
+  expect trainee.press(right.repeat(2)).contains("Perfect tickets: 2 of 3")
 }
 
 test "until p is used, a seed gives the tables that it gave before there was practice" {
