@@ -17,12 +17,28 @@ pub const wheel_down = "\x1b[<65;5;5M"
 
 pub fn paste(text: Str) -> Text { "\x1b[200~{text}\x1b[201~" }
 
+// Goes to a table of this size, and past all of its talk. Space goes there from the welcome, and
+// "n" or "p" from a review.
+pub fn to_ticket(seats: Size, key: Str = " ") -> Text { key + " ".repeat(seats + seats / 2 + 1) }
+
+pub fn send_blank(seats: Size) -> Text { "\r".repeat(seats + 1) }
+
+// These play seed 3's first two tables. The first ticket is perfect. The second loses two
+// amendments, one of them dietary, and makes them the weak spot.
+pub const first_table = to_ticket(3) + "cm np xe ng\rso vg\rph np xe xn\r\r"
+pub const second_table = to_ticket(4, "n") + "cm gf\rph xc\rso vg xc\rcm xc\r\r"
+
+// Plays a table, and sends its ticket blank.
+pub fn blank_table(seats: Size, key: Str = " ") -> Text {
+  to_ticket(seats, key) + send_blank(seats)
+}
+
 // The steps of generated tests. One set wanders through all of the screens, and the other moves
 // about a ticket and changes how many rows it has.
 pub table Key  | bytes: Str            | wanders: Bool | scrolls: Bool {
   space        | " "                   | true          | false
-  rest_of_talk | " ".repeat(14)        | true          | false
-  send         | "\r".repeat(9)        | true          | false
+  rest_of_talk | to_ticket(8)          | true          | false
+  send         | send_blank(8)         | true          | false
   dish         | "ra "                 | true          | false
   change       | "np "                 | true          | false
   accent       | "é"                   | true          | false

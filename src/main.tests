@@ -2,7 +2,7 @@
 import sockets { FakeSignals }
 import system { FakeDisk, FakeEnv, FakeLog, FakeStdin, FakeStdout }
 import unix { FakeTerminal }
-import ./keyboard { ctrl_c, escape }
+import ./keyboard { blank_table, ctrl_c, escape, to_ticket }
 import ./marking { Score, Tally }
 import ./party { Diner }
 
@@ -56,7 +56,7 @@ test "the shift is summed up at the end, unless no ticket was sent" {
   run_as_written()
   Env.arguments = ["--seats", "2", "--seed", "1"]
   sends = each(true, false)
-  Stdin.after(1s, if sends { "     \r\r\r" } else { "     " })
+  Stdin.after(1s, if sends { blank_table(2) } else { to_ticket(2) })
   Stdin.after(2s, escape)
   expect main() == 0 and Stdout.out.contains("Perfect tickets: 0 of 1") == sends
 }

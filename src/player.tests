@@ -3,7 +3,7 @@ import random
 import extra/term_ui as ui
 import extra/tui { Frame }
 import ./app { App }
-import ./keyboard { page_down }
+import ./keyboard { first_table, page_down, second_table, to_ticket }
 import ./party { Party }
 import ./helpers { january, orders, talk_of }
 import ./view
@@ -18,6 +18,13 @@ pub fn Player.new(take state: App, size: (Int, Int) = (80, 24)) -> Player {
   Player { state, session: ui.Session.new(size) }
 }
 
+// Returns a player who has heard the first table's talk, and has its blank ticket.
+pub fn at_ticket(take state: App, size: (Int, Int) = (80, 24)) -> Player {
+  var trainee = Player.new(state, size)
+  _ = trainee.press(to_ticket(trainee.state.party.diners.size))
+  trainee
+}
+
 // Returns a player who has just heard a table whose ticket is "PH XE", "RA NP XE" and "".
 pub fn at_sample_ticket(size: (Int, Int) = (80, 24)) -> Player {
   heard = talk_of(3, [
@@ -30,24 +37,14 @@ pub fn at_sample_ticket(size: (Int, Int) = (80, 24)) -> Player {
 
   var rng = random.new(1)
   guests = Party.new([:mei, :omar, :sam], heard, edit rng)
-  var trainee = Player.new(App.starting_with(guests, rng), size)
-  _ = trainee.press(" ".repeat(6))
-  trainee
-}
-
-// Returns a player at the blank ticket of seed 3's first table, which wants "CM NP XE NG", "SO VG"
-// and "PH NP XE XN".
-pub fn at_seed_3(size: (Int, Int) = (80, 24)) -> Player {
-  var trainee = Player.new(App.new(3, 3), size)
-  _ = trainee.press(" ".repeat(6))
-  trainee
+  at_ticket(App.starting_with(guests, rng), size)
 }
 
 // Returns a player whose second ticket has just lost two amendments, and made them the weak spot.
 pub fn at_weak_spot(size: (Int, Int) = (80, 24), can_save: Bool = true) -> Player {
   var trainee = Player { ..Player.new(App.new(3, 3), size), can_save }
-  _ = trainee.press("      cm np xe ng\rso vg\rph np xe xn\r\rn")
-  _ = trainee.press("       cm gf\rph xc\rso vg xc\rcm xc\r\r")
+  _ = trainee.press(first_table)
+  _ = trainee.press(second_table)
   trainee
 }
 

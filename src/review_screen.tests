@@ -1,7 +1,7 @@
 import ./app { App }
 import ./difficulty { TableSize }
-import ./keyboard { down, escape, left, page_down, page_up, right, up }
-import ./player { Columns, Player, Rows, at_sample_ticket, unwrapped }
+import ./keyboard { down, escape, first_table, left, page_down, page_up, right, send_blank, up }
+import ./player { Columns, Player, Rows, at_sample_ticket, at_ticket, unwrapped }
 
 // Returns the positions of the remarks that are quoted on the screen.
 fn quoted(trainee: Player, screen: Str) -> List<Int> {
@@ -48,8 +48,8 @@ test "carrying a later change over to a copy is pointed out" {
 }
 
 test "forgetting a cancellation isn't blamed on another diner who asked for the same" {
-  var trainee = Player.new(App.new(3, 334))
-  var screen = trainee.press("      so vg xc xn\rso vg xc xn\rso vg xn\r\r")
+  var trainee = at_ticket(App.new(3, 334))
+  var screen = trainee.press("so vg xc xn\rso vg xc xn\rso vg xn\r\r")
   expect screen.contains("Mei (seat 2) didn't want XC extra chili")
   for number in 1..=4 {
     expect screen.contains("Mistake {number} of 4") and not screen.contains("This changed")
@@ -66,8 +66,7 @@ test "a replay that doesn't fit can be scrolled" {
 }
 
 test "every mistake on the worst ticket of the largest table has a replay" {
-  var trainee = Player.new(App.new(8, u64(each(0..3))))
-  _ = trainee.press(" ".repeat(trainee.state.party.lines.size + 1))
+  var trainee = at_ticket(App.new(8, u64(each(0..3))))
   var screen = trainee.press("np ns gf vg xc xe xn ng\r".repeat(8) + "\r")
   :reviewing(review) = copy trainee.state.stage else panic("the ticket wasn't sent")
   for at, _ in review.mistakes {
@@ -84,7 +83,7 @@ test "the ticket is shown beside the right one" {
 
 test "the whole talk can be read again, with each order as it then stood" {
   var trainee = at_sample_ticket()
-  top = trainee.press("\r\r\r\r{right}{right}")
+  top = trainee.press(send_blank(3) + right + right)
   expect top.contains("Seat 1 now has RA XE") and top.contains("Seat 2 now has RA NP XE")
   bottom = trainee.press(down.repeat(20))
   expect bottom.contains("Seat 3 now has nothing") and bottom.contains("Seat 1 now has PH XE")
@@ -92,14 +91,8 @@ test "the whole talk can be read again, with each order as it then stood" {
 
 test "a long list leaves room for the replay on a short screen" {
   var trainee = at_sample_ticket(each((80, 14), (80, 17)))
-  screen = trainee.press("\r\r\r\r")
+  screen = trainee.press(send_blank(3))
   expect screen.contains("Mistake 1 of 5") and quoted(trainee, screen) == [2]
-}
-
-fn after_blank_ticket(seats: TableSize, seed: u64, size: (Int, Int)) -> Player {
-  var trainee = Player.new(App.new(seats, seed), size)
-  _ = trainee.press(" ".repeat(trainee.state.party.lines.size + 1) + "\r".repeat(seats + 1))
-  trainee
 }
 
 // The first words of a replay are there at once, and the rest of it can be scrolled to.
@@ -122,17 +115,20 @@ fn expect_readable_replays(edit trainee: Player, most: Size) {
 }
 
 test "every replay can be read on a small screen" {
-  var trainee = after_blank_ticket(3, 3, each((80, 13), (60, 14), (50, 12), (30, 12)))
+  var trainee = at_ticket(App.new(3, 3), each((80, 13), (60, 14), (50, 12), (30, 12)))
+  _ = trainee.press(send_blank(3))
   expect_readable_replays(edit trainee, 10)
 }
 
 test "a replay can be read at each height, on either side of where the layout changes" {
-  var trainee = after_blank_ticket(3, 3, (each(30, 49, 50, 71, 72, 80), each(12..=20)))
+  var trainee = at_ticket(App.new(3, 3), (each(30, 49, 50, 71, 72, 80), each(12..=20)))
+  _ = trainee.press(send_blank(3))
   expect_readable_replays(edit trainee, 3)
 }
 
 test "the offer of practice doesn't push a replay's first words off a narrow screen" {
-  var trainee = after_blank_ticket(4, 0, (each(30..=50), 12))
+  var trainee = at_ticket(App.new(4, 0), (each(30..=50), 12))
+  _ = trainee.press(send_blank(4))
   expect trainee.press("").contains("p practice plain orders")
   expect_readable_replays(edit trainee, 3)
   _ = trainee.press(escape)
@@ -145,7 +141,8 @@ test "a replay can be read at any table, on any screen from 30 by 12" (
   columns: Columns,
   rows: Rows,
 ) {
-  var trainee = after_blank_ticket(seats, seed, (columns, rows))
+  var trainee = at_ticket(App.new(seats, seed), (columns, rows))
+  _ = trainee.press(send_blank(seats))
   expect_readable_replays(edit trainee, 3)
 }
 
@@ -174,10 +171,10 @@ test "either layout shows the mistakes in their proved order, each with just its
   sent: [Order; 3],
   is_narrow: Bool,
 ) {
-  var trainee = Player.new(App.new(3, seed), (if is_narrow { 40 } else { 80 }, 40))
+  var trainee = at_ticket(App.new(3, seed), (if is_narrow { 40 } else { 80 }, 40))
   guests = copy trainee.state.party
   keys = sent.map(order => order.shorthand() + "\r").join("")
-  var screen = unwrapped(trainee.press("      {keys}\r"))
+  var screen = unwrapped(trainee.press("{keys}\r"))
   for mistake in marking.mistakes(guests.talk.orders, sent) {
     what = complaint(mistake, guests.talk.orders[mistake.seat], sent[mistake.seat])
     row = "{widgets.diner_at(guests, mistake.seat)} {what}"
@@ -207,7 +204,7 @@ test "a mistake is whole at any width" {
 
 test "the last page is Progress, which has the ticket just marked and can all be read" {
   var trainee = Player.new(App.new(3, 3), each((30, 12), (39, 12), (40, 12), (72, 17), (80, 24)))
-  _ = trainee.press("      cm np xe ng\rso vg\rph np xe xn\r\r{right}{right}")
+  _ = trainee.press(first_table + right + right)
   expect trainee.can_read("""
     Dietary requests missed: 0
     Perfect tickets: 1 of 1
@@ -224,7 +221,7 @@ test "the last page is Progress, which has the ticket just marked and can all be
 
 test "the arrows turn one page at a time, and its tab is lit, however many tabs fit" {
   var trainee = at_sample_ticket((each(30, 39, 40, 80), 24))
-  _ = trainee.press("\r\r\r\r")
+  _ = trainee.press(send_blank(3))
   turns = [(right, "Ticket"), (right, "Talk"), (right, "Progress"), (right, "Progress")]
   back = [(left, "Talk"), (left, "Ticket"), (left, "Mistakes"), (left, "Mistakes")]
   for (key, title) in turns[..] + back {
@@ -254,8 +251,8 @@ test "every page says if the save failed, under the same headline, and can still
 }
 
 test "the ticket can be read when a long summary, the practice and a failed save all take rows" {
-  var trainee = Player { ..Player.new(App.new(8, 1), (30, 12)), can_save: false }
-  var screen = trainee.press(" ".repeat(14) + "\r".repeat(9) + right)
+  var trainee = Player { ..at_ticket(App.new(8, 1), (30, 12)), can_save: false }
+  var screen = trainee.press(send_blank(8) + right)
   expect screen.contains("Not saved") and screen.contains("p practice")
   for seat in 0..8 {
     row = " {seat + 1} {trainee.state.party.name_at(seat)}"

@@ -5,14 +5,12 @@ import server/scenarios {
   run_command, start_command, write_file,
 }
 import ./helpers
-import ./keyboard { ctrl_c, escape, right }
+import ./keyboard { blank_table, ctrl_c, escape, first_table, right, second_table, to_ticket }
 import ./main
 import ./record_format
 
 with scenarios
 
-const first_ticket = "      cm np xe ng\rso vg\rph np xe xn\r\r"
-const second_ticket = "n       cm gf\rph xc\rso vg xc\rcm xc\r\r"
 const to_progress = right.repeat(3)
 
 fn screen(run: HostProcess) -> Text {
@@ -51,7 +49,7 @@ fn saved_tickets() -> Size? { record_format.parse(try read_file("r"))?.entries.s
 test "a run starts at the size that the record's last review announced" {
   scenarios.run(main.main, autostart: false, () => {
     run = start_drill("--record r --seed 3", 3)
-    press(run, first_ticket, "A perfect ticket!")
+    press(run, first_table, "A perfect ticket!")
     quit(run)
     quit(start_drill("--record r --seats 3", 3))
     quit(start_drill("--record r", 4))
@@ -63,7 +61,7 @@ test "without --record, Progress has this run's tickets, and no file is written"
   scenarios.run(main.main, autostart: false, () => {
     before = files()
     run = start_drill("--seed 3", 3)
-    press(run, first_ticket + second_ticket + to_progress, "Perfect tickets: 1 of 2")
+    press(run, first_table + second_table + to_progress, "Perfect tickets: 1 of 2")
     expect not screen(run).contains("Not saved")
     quit(run)
     expect files() == before
@@ -103,7 +101,7 @@ test "of two drills that start together, just one gets the record" {
 
     expect runs.count(run => run.exit_code() == 1) == 1
     winner = runs.first_where(run => run.exit_code() is none) else panic("neither started")
-    press(winner, first_ticket, "A perfect ticket!")
+    press(winner, first_table, "A perfect ticket!")
     quit(winner)
     expect saved_tickets() == 1
   })
@@ -112,13 +110,13 @@ test "of two drills that start together, just one gets the record" {
 test "on a full disk the drill goes on, and the next ticket saves both" {
   scenarios.run(main.main, autostart: false, () => {
     run = start_drill("--record r --seed 3", 3)
-    press(run, first_ticket, "A perfect ticket!")
+    press(run, first_table, "A perfect ticket!")
     set_free_bytes(each(0, 30))
-    press(run, second_ticket, "Not saved")
+    press(run, second_table, "Not saved")
     expect screen(run).contains("You missed a dietary request.") and saved_tickets() == 1
 
     set_free_bytes(1_000_000)
-    press(run, "n     \r\r\r\r{to_progress}", "Perfect tickets: 1 of 3")
+    press(run, blank_table(3, "n") + to_progress, "Perfect tickets: 1 of 3")
     expect not screen(run).contains("Not saved") and saved_tickets() == 3
     quit(run)
     expect saved_tickets() == 3
@@ -129,7 +127,7 @@ test "quitting saves what wasn't saved, or says that it couldn't" {
   scenarios.run(main.main, autostart: false, () => {
     run = start_drill("--record r --seed 3", 3)
     set_free_bytes(0)
-    press(run, first_ticket, "Not saved")
+    press(run, first_table, "Not saved")
     has_room = each(true, false)
     if has_room { set_free_bytes(1_000_000) }
     if each(true, false) { quit(run) } else { run.signal(:term) }
@@ -178,18 +176,18 @@ test "a trainer follows two days of training, through a kill" {
   scenarios.run(main.main, autostart: false, () => {
     move_clock(day * -53)  // The machine starts on 2027-03-01.
     run = start_drill("--record r --seed 3", 3)
-    press(run, first_ticket + second_ticket + to_progress, "Weak spot")
+    press(run, first_table + second_table + to_progress, "Weak spot")
     for line in after_two_tickets.lines() { expect screen(run).contains("│ {line} ") }
     before = files()
     expect report() == after_two_tickets and files() == before
 
-    press(run, "p     zz\r\r\r\r", "Not sent")
+    press(run, to_ticket(3, "p") + "zz\r\r\r\r", "Not sent")
     run.signal(:kill)
     expect run.wait_for_exit(1s) is not none and report() == after_two_tickets
 
     move_clock(day)
     next_day = start_drill("--record r --seats 3 --seed 3", 3)
-    press(next_day, "      \r\r\r\r", "Mistake 1 of 10")
+    press(next_day, blank_table(3), "Mistake 1 of 10")
     quit(next_day)
     expect next_day.terminal_output()
       .replace("\r", "")
@@ -216,9 +214,9 @@ test "a ticket has the local date on which it was marked" {
   scenarios.run(main.main, autostart: false, () => {
     (zone, dates) = each(("HST10", "2027-03-01 2027-02-28"), ("Nowhere/Land", "2027-03-01"))
     run = start_drill("TZ={zone} --record r --seed 3", 3)
-    press(run, first_ticket, "A perfect ticket!")
+    press(run, first_table, "A perfect ticket!")
     move_clock(2h)  // From 09:00 UTC, that's past midnight in Hawaii.
-    press(run, second_ticket, "You missed")
+    press(run, second_table, "You missed")
     quit(run)
     expect report().lines()[9..].map(line => line.cut(':').0).join(" ") == dates
   })
@@ -230,7 +228,7 @@ test "whatever fails, the record opens, with each ticket that was shown as saved
       started = start_command("--record r --seed 3", has_terminal: true)
       expect becomes_true(5m, () => has_started_or_ended(started))
       var count = 0
-      for at, (keys, headline) in [(first_ticket, "A perfect"), (second_ticket, "You missed")] {
+      for at, (keys, headline) in [(first_table, "A perfect"), (second_table, "You missed")] {
         if started.exit_code() is none { started.type_text(keys) }
         is_shown = becomes_true(10s, () => screen(started).contains(headline))
         if is_shown and not screen(started).contains("Not saved") { count = at + 1 }
@@ -244,7 +242,7 @@ test "whatever fails, the record opens, with each ticket that was shown as saved
 
     // The next run adds its own ticket to those.
     next = start_drill("--record r --seats 2", 2)
-    press(next, "     \r\r\r", "Mistake 1 of")
+    press(next, blank_table(2), "Mistake 1 of")
     quit(next)
     contents = record_format.parse(read_file("r") else "") else panic("it isn't a record")
     sizes = contents.entries.map(entry => Int(entry.seats))
@@ -252,13 +250,14 @@ test "whatever fails, the record opens, with each ticket that was shown as saved
   })
 }
 
-// A blank ticket for a table of two, from the welcome or from its first remark.
-const blank_ticket = "     \r\r\r"
-
 // Sends 30 blank tickets to a new record, and returns the file.
 fn long_record() -> Text {
   run = start_drill("--record r --seed 3", 3)
-  press(run, "      \r\r\r\r" + "n    \r\r\r".repeat(29) + to_progress, "Perfect tickets: 0 of 30")
+  press(
+    run,
+    blank_table(3) + blank_table(2, "n").repeat(29) + to_progress,
+    "Perfect tickets: 0 of 30",
+  )
   quit(run)
   saved = read_file("r") else panic("there's no record")
   expect saved.size == 7463 and report().starts_with(totals(31, "0 of 30"))
@@ -305,7 +304,7 @@ test "the report and the drill both say that an unfinished end was left out" {
       for sends in [false, true] {
         expect read_file("r") == damaged
         run = start_drill("--record r --seed 3", 2)
-        if sends { press(run, blank_ticket, "Mistake 1 of") }
+        if sends { press(run, blank_table(2), "Mistake 1 of") }
         quit(run)
         expect run.terminal_output().count(left_out) == 1
       }
@@ -357,7 +356,7 @@ test "a last ticket counts without its newline, and the next goes on a line of i
     for sends in [false, true] {
       expect read_file("r") == saved.trim_end()
       run = start_drill("--record r --seed 3", 2)
-      if sends { press(run, blank_ticket, "Mistake 1 of") }
+      if sends { press(run, blank_table(2), "Mistake 1 of") }
       quit(run)
       expect not run.terminal_output().contains("table-order:")
     }
@@ -378,16 +377,16 @@ fn warnings(run: HostProcess) -> List<Text> {
 test "something else in the record's place is left alone, even at the same size" {
   scenarios.run(main.main, autostart: false, () => {
     ben = start_drill("--record ben --seed 3", 3)
-    press(ben, "      cm xe ng\rso vg\rph np xe xn\r\r", "You missed")
+    press(ben, to_ticket(3) + "cm xe ng\rso vg\rph np xe xn\r\r", "You missed")
     quit(ben)
     ana = start_drill("--record r --seed 3", 3)
-    press(ana, "      cm np xe ng\rso vg\rph np xe\r\r", "Mistake 1 of")
+    press(ana, to_ticket(3) + "cm np xe ng\rso vg\rph np xe\r\r", "Mistake 1 of")
     (his, hers) = (read_file("ben") else "", read_file("r") else "")
     expect his.size == 305 and hers.size == 305
 
     other = each(his, "x".repeat(305), "hello")
     write_file("r", other)
-    press(ana, "n     \r\r\r\r", "Not saved")
+    press(ana, blank_table(3, "n"), "Not saved")
     is_put_back = each(false, true)
     if is_put_back { write_file("r", hers) }
     quit(ana)
@@ -419,7 +418,7 @@ fn remove_record() {
 test "quitting restores a record that was removed or cut, even if no ticket was sent in that run" {
   scenarios.run(main.main, autostart: false, () => {
     var run = start_drill("--record r --seed 3", 3)
-    press(run, first_ticket, "A perfect ticket!")
+    press(run, first_table, "A perfect ticket!")
     if each(false, true) {
       quit(run)
       run = start_drill("--record r --seed 3", 4)
@@ -439,7 +438,7 @@ test "quitting restores a record that was removed or cut, even if no ticket was 
 test "quitting says that something else has taken the record's place" {
   scenarios.run(main.main, autostart: false, () => {
     run = start_drill("--record r --seed 3", 3)
-    press(run, first_ticket, "A perfect ticket!")
+    press(run, first_table, "A perfect ticket!")
     write_file("r", "hello")
     quit_any_way(run)
     expect warnings(run) == [replaced] and read_file("r") == "hello"
@@ -449,9 +448,9 @@ test "quitting says that something else has taken the record's place" {
 test "quitting restores the tickets that an older copy lacks" {
   scenarios.run(main.main, autostart: false, () => {
     run = start_drill("--record r --seed 3", 3)
-    press(run, first_ticket, "A perfect ticket!")
+    press(run, first_table, "A perfect ticket!")
     older = read_file("r") else ""
-    press(run, "n       \r\r\r\r\r", "Mistake 1 of")
+    press(run, blank_table(4, "n"), "Mistake 1 of")
     write_file("r", older)
     quit(run)
     expect warnings(run).is_empty() and report().starts_with(totals(3, "1 of 2"))
@@ -461,12 +460,12 @@ test "quitting restores the tickets that an older copy lacks" {
 test "quitting leaves alone a copy that a second drill has added to" {
   scenarios.run(main.main, autostart: false, () => {
     run = start_drill("--record r --seed 3", 3)
-    press(run, first_ticket, "A perfect ticket!")
+    press(run, first_table, "A perfect ticket!")
     saved = read_file("r") else ""
     remove_record()
     write_file("r", saved)
     second = start_drill("--record r --seats 2", 2)
-    press(second, blank_ticket, "Mistake 1 of")
+    press(second, blank_table(2), "Mistake 1 of")
     before = read_file("r")
     for ending in each([run, second], [second, run]) {
       quit(ending)

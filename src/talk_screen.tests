@@ -63,7 +63,8 @@ test "an odd table has a bowl in front of each diner, and none at the empty plac
 
 test "a long last remark is whole on a screen of 30 by 12" {
   var trainee = Player.new(App.new(8, 22), (30, 12))
-  expect unwrapped(trainee.press(" ".repeat(13))).contains("gluten-free. I have celiac disease.”")
+  screen = trainee.press(" ".repeat(trainee.state.party.lines.size))
+  expect unwrapped(screen).contains("gluten-free. I have celiac disease.”")
 }
 
 test "the end of a remark can be reached on a screen that's too small for it" {

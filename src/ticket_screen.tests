@@ -1,10 +1,9 @@
 import ./app { App }
-import ./difficulty { TableSize }
 import ./keyboard {
   Key, ScrollingKey, backspace, clear_line, delete, down, end, home, left, page_down, page_up,
-  paste, right, up, wheel_down,
+  paste, right, to_ticket, up, wheel_down,
 }
-import ./player { Columns, Player, at_sample_ticket, at_seed_3, unwrapped }
+import ./player { Columns, Player, at_sample_ticket, at_ticket, unwrapped }
 
 test "the seats and the codes can be typed in any order" {
   keys = each(
@@ -35,8 +34,8 @@ test "a ticket with a slip isn't marked until it's mended" {
 }
 
 test "the largest ticket fits with the whole menu, and without the talk" {
-  var trainee = Player.new(App.new(8, 1))
-  screen = unwrapped(trainee.press(" ".repeat(trainee.state.party.lines.size + 1)))
+  var trainee = at_ticket(App.new(8, 1))
+  screen = unwrapped(trainee.press(""))
   for seat, diner in trainee.state.party.diners {
     expect screen.contains("{seat + 1} {diner.title}")
   }
@@ -101,10 +100,11 @@ test "a change of layout keeps the lines and the place" {
   expect trainee.press(" xe\r\r\r").contains("A perfect ticket!")
 }
 
+// Seed 3's first table wants "CM NP XE NG", "SO VG" and "PH NP XE XN".
 const first_two = "cm np xe ng\rso vg\r"
 
 test "a ditto is read back as a whole order, and reviewed in plain codes" {
-  var trainee = at_seed_3()
+  var trainee = at_ticket(App.new(3, 3))
   line = each("=1 ph xn -ng", "=1,PH,XN,-NG", "=1 ph xn -ng -gf", "-ng xn ph =1")
   screen = unwrapped(trainee.press(first_two + line))
   expect screen.contains("3 Farid {line} pho, no peanuts, extra egg, extra noodles")
@@ -118,7 +118,7 @@ test "a ditto is marked, sized, reviewed and recorded as if it were spelled out"
   (line, plain) =
     each(("=1 ph xn -ng", "ph np xe xn"), ("=1", "cm np xe ng"), ("=1 ph xn -ng -np", "ph xe xn"))
 
-  var trainee = at_seed_3(), other = at_seed_3()
+  var trainee = at_ticket(App.new(3, 3)), other = at_ticket(App.new(3, 3))
   expect trainee.press("{first_two}{line}\r\r") == other.press("{first_two}{plain}\r\r")
   for keys in [down, down, right, right, right, "n"] {
     expect trainee.press(keys) == other.press(keys)
@@ -129,7 +129,7 @@ test "a ditto is marked, sized, reviewed and recorded as if it were spelled out"
 }
 
 test "a bare ditto is marked for each way in which the two orders differ" {
-  var trainee = at_seed_3()
+  var trainee = at_ticket(App.new(3, 3))
   review = unwrapped(trainee.press("{first_two}=1\r\r"))
   expect review.contains("Close: 3 mistakes on one seat.") and review.contains("stays at 3 seats")
   expect review.contains("Dishes 2/3 · Changes 6/8")
@@ -142,7 +142,7 @@ test "a bare ditto is marked for each way in which the two orders differ" {
 }
 
 test "taking a dietary request off a ditto misses it" {
-  var trainee = at_seed_3()
+  var trainee = at_ticket(App.new(3, 3))
   review = unwrapped(trainee.press("{first_two}=1 ph xn -ng -np\r\r"))
   expect review.contains("You missed a dietary request.") and review.contains("shrinks to 2 seats")
   expect review.contains("Dishes 3/3 · Changes 6/7") and review.contains("Mistake 1 of 1")
@@ -151,14 +151,14 @@ test "taking a dietary request off a ditto misses it" {
 }
 
 test "a ditto can name a later seat, whichever is typed first" {
-  var trainee = at_seed_3()
+  var trainee = at_ticket(App.new(3, 3))
   keys = each("3ph np xe xn1=3 cm ng -xn2so vg", "=3 cm ng -xn3ph np xe xn2so vg")
   expect trainee.press("{keys}\r\r\r").contains("A perfect ticket!")
 }
 
 test "a ditto can name a seat that has a ditto" {
-  var trainee = at_seed_3()
-  expect trainee.press("{first_two}=1 ph xn -ng\r\rn       ").contains("Kitchen ticket")
+  var trainee = at_ticket(App.new(3, 3))
+  expect trainee.press("{first_two}=1 ph xn -ng\r\r" + to_ticket(4, "n")).contains("Kitchen ticket")
   review = trainee.press("cm gf\r=1 ph\rso vg xc\r=2 cm xc -gf\r\r")
   expect review.contains("A perfect ticket!") and review.contains("Dishes 4/4 · Changes 5/5")
 }
@@ -183,7 +183,7 @@ test "a digit belongs to a ditto just when the cursor is right after its =" {
     ("=\r\r1", "||=1"),
   )
 
-  var trainee = at_seed_3(each((80, 24), (30, 12)))
+  var trainee = at_ticket(App.new(3, 3), each((80, 24), (30, 12)))
   _ = trainee.press("3{keys}")
   expect lines_of(trainee).join("|") == lines
 }
@@ -205,7 +205,7 @@ test "a slip in a ditto stops the ticket, gives its reason and costs nothing" {
 
   // On the small screen, a long line scrolls sideways.
   (size, shown) = each(((80, 24), line), ((30, 12), line.last_bytes(14)))
-  var trainee = at_seed_3(size)
+  var trainee = at_ticket(App.new(3, 3), size)
   screen = unwrapped(trainee.press("{first_two}{line}\r\r"))
   expect screen.contains("Not sent. Check seat 3.") and screen.contains("3 Farid {shown} {reason}")
   expect lines_of(trainee) == ["cm np xe ng", "so vg", line]
@@ -215,7 +215,7 @@ test "a slip in a ditto stops the ticket, gives its reason and costs nothing" {
 }
 
 test "each seat in a circle says so, and one that leads into it waits" {
-  var trainee = at_seed_3()
+  var trainee = at_ticket(App.new(3, 3))
   screen = unwrapped(trainee.press("=2\r=3\r=2\r\r"))
   expect screen.contains("Not sent. Check seat 2.") and screen.count("leads back") == 2
   expect screen.contains("=2 waiting for another seat")
@@ -230,19 +230,19 @@ fn shows_slip(edit trainee: Player, keys: Str) -> Bool {
 }
 
 test "no slip is shown while a ditto is typed a key at a time" {
-  var trainee = at_seed_3(each((80, 24), (30, 12), (30, 40)))
+  var trainee = at_ticket(App.new(3, 3), each((80, 24), (30, 12), (30, 40)))
   _ = trainee.press(first_two)
   for key in "=1 ph xn -ng".chars { expect not shows_slip(edit trainee, "{key}") }
 }
 
 test "half a ditto or half a - code is a slip once it's left" {
-  var trainee = at_seed_3()
+  var trainee = at_ticket(App.new(3, 3))
   expect not shows_slip(edit trainee, first_two + each("=", "-ng =", "=1 =", "=1 -", "=1 -n"))
   expect shows_slip(edit trainee, each(" ", ",", "\r", up))
 }
 
 test "a ditto or a - code can be retyped in the middle of its line, with no slip shown" {
-  var trainee = at_seed_3()
+  var trainee = at_ticket(App.new(3, 3))
   _ = trainee.press("{first_two}=2 -vg ph xn{home}{right}{right}")
   for keys in [backspace, "1", right.repeat(4), backspace, backspace, "n", "g"] {
     expect not shows_slip(edit trainee, keys)
@@ -252,38 +252,32 @@ test "a ditto or a - code can be retyped in the middle of its line, with no slip
 }
 
 test "a - that's put before a whole code is read back at once" {
-  var trainee = at_seed_3()
+  var trainee = at_ticket(App.new(3, 3))
   screen = unwrapped(trainee.press("{first_two}=1 np{left}{left}-"))
   expect screen.contains("=1 -np chow mein, extra egg, no garlic")
 }
 
 test "a ditto follows the seat that it names, even through half a code" {
-  var trainee = at_seed_3()
+  var trainee = at_ticket(App.new(3, 3))
   expect trainee.press("3=11ud xc n").count("udon, extra chili") == 2
   expect trainee.press("p").count("udon, no peanuts, extra chili") == 2
 }
 
 test "a ditto's words and the help on dittos can be read, down to 30 by 12" {
-  var trainee = at_seed_3((each(30..=80), 12))
+  var trainee = at_ticket(App.new(3, 3), (each(30..=80), 12))
   screen = unwrapped(trainee.press("{first_two}=1 ph xn -ng"))
   expect screen.contains("pho, no peanuts, extra egg, extra noodles")
   expect trainee.can_read(how_to_ditto)
 }
 
 test "a digit that's pasted on a line with no ditto stays there" {
-  var trainee = at_seed_3()
+  var trainee = at_ticket(App.new(3, 3))
   _ = trainee.press("ra {paste("2")} np")
   expect lines_of(trainee) == ["ra 2 np", "", ""]
 }
 
-fn at_blank_ticket(seats: TableSize, size: (Int, Int)) -> Player {
-  var trainee = Player.new(App.new(seats, 3), size)
-  _ = trainee.press(" ".repeat(trainee.state.party.lines.size + 1))
-  trainee
-}
-
 test "on a small screen, the words of the line that's being typed are in sight" {
-  var trainee = at_blank_ticket(8, each((30, 12), (40, 20)))
+  var trainee = at_ticket(App.new(8, 3), each((30, 12), (40, 20)))
   _ = trainee.press("cm np xe ng")
   for seat in 1..8 {
     line = "{seat + 1} {trainee.state.party.name_at(seat)} =1 ph"
@@ -298,7 +292,7 @@ test "on a small screen, the words of the line that's being typed are in sight" 
 }
 
 fn at_full_ticket(size: (Int, Int)) -> Player {
-  var trainee = at_blank_ticket(8, size)
+  var trainee = at_ticket(App.new(8, 3), size)
   _ = trainee.press("cm np xe ng" + "\r=1".repeat(7))
   trainee
 }
@@ -368,7 +362,7 @@ test "the screen stays where it is while the line and its words are in sight" {
 }
 
 test "typing leaves the menu in sight, if paging to it has left the line in sight" {
-  var trainee = at_blank_ticket(8, (80, 20))
+  var trainee = at_ticket(App.new(8, 3), (80, 20))
   expect not trainee.press("8").contains("CM chow mein")
   expect trainee.press(page_down).contains("CM chow mein")
   screen = trainee.press("ra np")
@@ -376,7 +370,7 @@ test "typing leaves the menu in sight, if paging to it has left the line in sigh
 }
 
 test "a ticket opens at its top" {
-  var trainee = at_blank_ticket(8, each((30, 12), (80, 20)))
+  var trainee = at_ticket(App.new(8, 3), each((30, 12), (80, 20)))
   expect trainee.press("").contains("Kitchen ticket")
 }
 

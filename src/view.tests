@@ -2,11 +2,13 @@ import codec
 import random
 import sha256
 import ./difficulty { TableSize }
-import ./keyboard { Key, WanderingKey, backspace, down, escape, page_down, right }
+import ./keyboard {
+  Key, WanderingKey, backspace, blank_table, down, escape, page_down, right, send_blank, to_ticket,
+}
 import ./listener { Note, listen }
 import ./menu { Change, Dish, Order }
 import ./party { Party }
-import ./player { Columns, Player, Rows, unwrapped }
+import ./player { Columns, Player, Rows, at_ticket, unwrapped }
 import ./script
 
 test "the first screen gives the rules and every code" {
@@ -81,9 +83,8 @@ test "a poor ticket shrinks the next table, and is counted once" {
 test "the next table has the size that the review announced" {
   seats = each(2..=8)
   (wrong_seats, step) = each((0, 1), (1, 0), (2, -1))
-  var trainee = Player.new(App.new(seats, 1))
+  var trainee = at_ticket(App.new(seats, 1))
   lines = trainee.state.party.talk.orders.map(order => order.shorthand())
-  _ = trainee.press(" ".repeat(trainee.state.party.lines.size + 1))
   for seat, line in lines {
     spoiled = if line.contains("NG") { line.replace("NG", "") } else { line + " NG" }
     _ = trainee.press("{if seat < wrong_seats { spoiled } else { line }}\r")
@@ -113,8 +114,7 @@ test "whatever is pressed, the ticket's screen is the same after two different t
 ) {
   var one = player.at_sample_ticket(), rng = random.new(seed)
   guests = Party.new(one.state.party.diners, script.invent(3, seed), edit rng)
-  var other = Player.new(App.starting_with(guests, rng))
-  _ = other.press(" ".repeat(6))
+  var other = at_ticket(App.starting_with(guests, rng))
   for keys in steps.first_items(30) {
     (seen, seen_by_other) = (one.press(keys.bytes), other.press(keys.bytes))
     if one.state.stage is :reviewing(_) { return }
@@ -124,7 +124,7 @@ test "whatever is pressed, the ticket's screen is the same after two different t
 
 test "the whole menu can be read on a narrow screen" {
   var trainee = Player.new(App.new(3, 1), (each(30, 40, 50), each(12, 40)))
-  _ = trainee.press(" ".repeat(each(0, 6)))
+  _ = trainee.press(each(Text(), to_ticket(3)))
   for dish in Dish.all { expect trainee.can_read("{dish.code} {dish.label}") }
   for change in Change.all { expect trainee.can_read("{change.code} {change.label}") }
 }
@@ -180,7 +180,7 @@ test "the next table comes with Caps Lock on" {
 }
 
 test "a letter does the same on every screen, in capitals or not" {
-  before = each("", " ", "      ", "      \t\t\t", "      \r\r\r\r")
+  before = each(Text(), " ", to_ticket(3), to_ticket(3) + "\t\t\t", blank_table(3))
   letter = "{Char(u8(each(97..=122)))}"
   var small = Player.new(App.new(3, 1)), capital = Player.new(App.new(3, 1))
   expect small.press(before + letter).lower_ascii()
@@ -191,7 +191,7 @@ test "each table is a new one, even at the same size" {
   var trainee = Player.new(App.new(2, 1)), heard = Set<Text>()
   for _ in 0..5 {
     expect heard.add(trainee.state.party.lines.map(line => line.words).join(" "))
-    _ = trainee.press("     \r\r\rn")
+    _ = trainee.press(blank_table(2) + "n")
   }
 
   expect trainee.state.table_number == 6 and trainee.state.party.diners.size == 2
@@ -199,7 +199,7 @@ test "each table is a new one, even at the same size" {
 
 test "with no weak spot, practice isn't offered, and p does nothing" {
   var trainee = player.at_sample_ticket()
-  screen = trainee.press("\r\r\r\r")
+  screen = trainee.press(send_blank(3))
   expect not screen.contains("practice") and trainee.press(each("p", "P")) == screen
 }
 
@@ -216,7 +216,7 @@ test "every page offers to practice the weak spot, and p brings a table that dri
 
 test "a practice table's ticket looks like any other, and is marked, sized and recorded like one" {
   var trainee = player.at_weak_spot(), other = player.at_weak_spot()
-  var drilled = trainee.press("p     "), ordinary = other.press("n     ")
+  var drilled = trainee.press(to_ticket(3, "p")), ordinary = other.press(to_ticket(3, "n"))
   for seat in 0..3 {
     drilled = drilled.replace(trainee.state.party.name_at(seat), "")
     ordinary = ordinary.replace(other.state.party.name_at(seat), "")
@@ -239,7 +239,7 @@ test "until p is used, a seed gives the tables that it gave before there was pra
     for _ in 0..8 {
       guests = copy trainee.state.party
       for line in guests.lines { words.add("{guests.name_at(line.seat)}: {line.words}\n") }
-      _ = trainee.press(" ".repeat(guests.lines.size) + "\r".repeat(guests.diners.size + 1) + "n")
+      _ = trainee.press(blank_table(guests.diners.size, key: "") + "n")
     }
   }
 
