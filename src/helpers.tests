@@ -1,7 +1,10 @@
-// Short ways to write talks and tickets, for the tests.
+// Short ways to write talks, tickets and records, and the checks that every table has to pass.
 import time { Date }
+import ./listener { Note, listen }
 import ./menu { Change, Dish, Order }
+import ./party { Party }
 import ./record { Entry, Heard }
+import ./record_format
 import ./talk { Remark, Request, Talk, Tweak }
 import ./ticket { Draft }
 
@@ -16,6 +19,10 @@ pub fn entry(day: Int, remarks: Size = 13) -> Entry {
     dietary_missed: 0,
     remarks: List.filled(remarks, Heard { kind: :switch, is_lost: false }),
   }
+}
+
+pub fn record_text(entries: [Entry]) -> Text {
+  record_format.header + entries.map(saved => record_format.line(saved)).join("")
 }
 
 pub fn ticket_of(lines: [Str]) -> List<Order> {
@@ -84,4 +91,23 @@ pub fn expect_sense(heard: Talk) {
       :amend(_) | :switch_to(_) | :cancel => expect before[remark.seat].dish is not none
     }
   }
+}
+
+pub fn expect_full_talk(heard: Talk, seats: Size) {
+  for seat in 0..seats { expect heard.remarks.any(remark => remark.seat == seat) }
+  expect heard.remarks.size == seats + seats / 2 + 1
+}
+
+// The last remark has to be by a diner who has copied, or been copied.
+pub fn expect_change_after_copy(heard: Talk) {
+  last = heard.remarks.last() else panic("nobody spoke")
+  expect heard.remarks[..heard.remarks.size - 1].any(remark => {
+    remark.request is :same_as(source, _) and (last.seat == source or last.seat == remark.seat)
+  })
+}
+
+pub fn expect_words_are_enough(guests: Party) {
+  var pad = List.filled(guests.diners.size, Note {})
+  for line in guests.lines { listen(edit pad, line.seat, line.nods_at, line.words) }
+  expect Draft { lines: pad.map(note => note.line()) }.orders() == guests.talk.orders
 }

@@ -1,16 +1,9 @@
-import ./helpers { orders, talk_of }
-import ./listener { Note, listen }
-import ./ticket
+import ./helpers { expect_words_are_enough, orders, talk_of }
 
 test "the words alone are enough for a perfect ticket" {
   size = each(2..=8)
   var rng = random.new(size)
-  for _ in 0..100 {
-    invented = Party.invent(size, edit rng)
-    var pad = List.filled(size, Note {})
-    for line in invented.lines { listen(edit pad, line.seat, line.nods_at, line.words) }
-    expect ticket.Draft { lines: pad.map(note => note.line()) }.orders() == invented.talk.orders
-  }
+  for _ in 0..100 { expect_words_are_enough(Party.invent(size, edit rng)) }
 }
 
 test "no two diners at a table begin with the same letter" (size: TableSize, seed: u64) {

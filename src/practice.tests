@@ -1,7 +1,7 @@
-import ./helpers { expect_sense }
-import ./listener { Note, listen }
+import ./helpers {
+  expect_change_after_copy, expect_full_talk, expect_sense, expect_words_are_enough,
+}
 import ./party { Party }
-import ./ticket
 
 fn seats_ending_on(heard: Talk, kind: Kind) -> List<Seat> {
   var last = Map<Seat, Kind>()
@@ -29,18 +29,10 @@ test "a practice table keeps the rules of an ordinary one, and its words are eno
   var rng = random.new(size)
   for _ in 0..5 {
     guests = Party.invent(size, edit rng, drilling: kind)
-    remarks = guests.talk.remarks
     expect seats_ending_on(guests.talk, kind).size >= size / 2
-    expect remarks.size == size + size / 2 + 1
+    expect_full_talk(guests.talk, size)
     expect_sense(guests.talk)
-
-    last = remarks[remarks.size - 1]
-    expect remarks[..remarks.size - 1].any(remark => {
-      remark.request is :same_as(source, _) and (last.seat == source or last.seat == remark.seat)
-    })
-
-    var pad = List.filled(size, Note {})
-    for line in guests.lines { listen(edit pad, line.seat, line.nods_at, line.words) }
-    expect ticket.Draft { lines: pad.map(note => note.line()) }.orders() == guests.talk.orders
+    expect_change_after_copy(guests.talk)
+    expect_words_are_enough(guests)
   }
 }

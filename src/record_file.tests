@@ -1,7 +1,7 @@
 import json
 import system { FakeDisk }
 import tasks
-import ./helpers
+import ./helpers { record_text }
 import ./progress
 
 with Fs, Disk, FileInfo, FileControl = FakeDisk.new()
@@ -120,10 +120,6 @@ test "after a power cut at any point, the record opens with all that was saved" 
   expect read("r").entries == first(10)
 }
 
-fn text_of(entries: [Entry]) -> Text {
-  record_format.header + entries.map(entry => record_format.line(entry)).join("")
-}
-
 // Cuts the power as two short tickets are added to `text`, which has the tickets `had`.
 fn expect_survival(text: Str, had: [Entry], changes: Int, seed: Int) {
   io.save("r", text)
@@ -142,7 +138,7 @@ fn expect_survival(text: Str, had: [Entry], changes: Int, seed: Int) {
   var (file, found) = open("r")
   expect found.size >= saved and found == entries.first_items(found.size)
   file.save(entries)
-  expect io.read_text("r") == text_of(entries)
+  expect io.read_text("r") == record_text(entries)
 }
 
 test "wherever a record was cut, every whole ticket is kept, even through a power cut" (
@@ -153,7 +149,7 @@ test "wherever a record was cut, every whole ticket is kept, even through a powe
 ) {
   run_as_written()  // This test chooses when the power fails.
   entries = first(lines % 9 + 1)
-  text = text_of(entries)
+  text = record_text(entries)
   cut = text[..text.size - bytes]
   had = entries.filter(entry => cut.contains(json.encode(entry)))
   expect_survival(cut, had, changes % 12, seed)
@@ -164,7 +160,7 @@ test "a power cut at any point loses no ticket from a record whose end needs men
   had = first(7)
   torn = record_format.line(helpers.entry(8))
   end = each("", "\0", "\n" + torn[..500], "\n\0" + torn[1..])
-  expect_survival(text_of(had).trim_end() + end, had, each(0..12), each(0..16))
+  expect_survival(record_text(had).trim_end() + end, had, each(0..12), each(0..16))
 }
 
 test "Progress is the same whether the tickets came in one run or in several" (
@@ -198,7 +194,7 @@ data Step { swap: Swap, is_in_place: Bool, sends_ticket: Bool, has_room: Bool }
 
 // `saved` is the record as it was last saved. Returns whether what's left is that record's.
 fn swap_file(step: Step, saved: [Entry]) -> Bool? {
-  mine = text_of(saved)
+  mine = record_text(saved)
   (text, is_mine) = match step.swap {
     :untouched => return none
     :removed => {
@@ -206,7 +202,7 @@ fn swap_file(step: Step, saved: [Entry]) -> Bool? {
       return true
     }
     :cut_to(size) => (copy mine.first_bytes(size), true)
-    :older_copy(tickets) => (text_of(saved.first_items(tickets)), true)
+    :older_copy(tickets) => (record_text(saved.first_items(tickets)), true)
     :plain_text(extra_bytes) => ("x".repeat(mine.size + extra_bytes), false)
     :other_record(ticket, cut_bytes) => {
       other = mine.replace("{saved[ticket % saved.size].date}", "1999-01-01")
@@ -237,7 +233,7 @@ test "whatever is put in its place, tickets are saved to my own record, and to n
 
     Fs.free_bytes = 1_000_000
     if is_saved { saved = sent }
-    if is_saved { expect io.read_text("r") == text_of(first(sent)) }
+    if is_saved { expect io.read_text("r") == record_text(first(sent)) }
     if step.has_room { expect is_saved == is_mine }
     if not is_mine { expect Fs.files.get("r") == before }
   }
@@ -245,7 +241,7 @@ test "whatever is put in its place, tickets are saved to my own record, and to n
 
 test "a record that goes on with a ticket just like my next isn't mine" {
   var file = opened_with(1)
-  other = text_of(first(each(2, 3)))
+  other = record_text(first(each(2, 3)))
   io.save("r", other)
   expect file.save(first(2)) fails Replaced {}
   expect file.finish(first(2)) fails Replaced {}
@@ -255,7 +251,7 @@ test "a record that goes on with a ticket just like my next isn't mine" {
 test "a file with all of my tickets is left alone at the end, whatever follows them" {
   var file = opened_with(2)
   more = each("", "\n\{", "\nhello\n", "\n" + record_format.line(helpers.entry(9)))
-  longer = text_of(first(2)).trim_end() + more
+  longer = record_text(first(2)).trim_end() + more
   if each(true, false) { Fs.files["r"] = copy longer.bytes } else { io.save("r", longer) }
   file.finish(first(2))
   expect io.read_text("r") == longer and file.left_out.is_empty()
@@ -281,7 +277,7 @@ test "something else is told apart even if it's in use, read-only or a folder" {
 
 test "another trainee's torn first ticket isn't taken for a new record's" {
   var file = opened_with(0)
-  other = copy text_of([helpers.entry(9)])[..100]
+  other = copy record_text([helpers.entry(9)])[..100]
   io.save("r", other)
   expect file.save(first(1)) fails Replaced {}
   expect io.read_text("r") == other
@@ -289,13 +285,13 @@ test "another trainee's torn first ticket isn't taken for a new record's" {
 
 test "a copy of my record is still mine with an unfinished end" {
   // Another program has put spaces in it.
-  opened = text_of(first(2)).replace(",", ", ") + "\0\0\0]}\n"
+  opened = record_text(first(2)).replace(",", ", ") + "\0\0\0]}\n"
   io.save("r", opened)
   var file = open("r").0
   (older, has_saved) = each(
     (opened, true),
     (copy opened[..opened.size - 100], false),
-    (text_of(first(1)) + "\0\0" + record_format.line(first(2)[1])[2..], true),
+    (record_text(first(1)) + "\0\0" + record_format.line(first(2)[1])[2..], true),
   )
 
   if has_saved { file.save(first(3)) }
@@ -306,7 +302,7 @@ test "a copy of my record is still mine with an unfinished end" {
 
 test "a ticket isn't saved if the file is written over while it's synced" {
   var file = opened_with(1)
-  other = text_of(first(2)).replace("2027", "1999")
+  other = record_text(first(2)).replace("2027", "1999")
   _ = tasks.all(
     () => { expect file.save(first(2)) fails Replaced {} },
     () => {
@@ -320,12 +316,12 @@ test "a ticket isn't saved if the file is written over while it's synced" {
 
 test "a long record is restored in a few syncs, since a signal leaves little time" {
   entries = List.filled(500, helpers.entry(1))
-  io.save("r", text_of(entries))
+  io.save("r", record_text(entries))
   var file = open("r").0
   cut_off(each(100, 10_000, 100_000, 250_000))
   before = Fs.changes_tried
   file.finish(entries)
-  expect Fs.changes_tried - before < 100 and io.read_text("r") == text_of(entries)
+  expect Fs.changes_tried - before < 100 and io.read_text("r") == record_text(entries)
 }
 
 test "a long record is restored even in a folder that can't be written" {
@@ -335,13 +331,13 @@ test "a long record is restored even in a folder that can't be written" {
   file_details.chmod("records", 0o555)
   Fs.files["records/r"].truncate(100)
   file.finish(first(30))
-  expect io.read_text("records/r") == text_of(first(30))
+  expect io.read_text("records/r") == record_text(first(30))
 }
 
 test "a power cut while a record is restored loses nothing that it had" {
   var file = opened_with(30)
   kept = each(2, 27)
-  io.save("r", text_of(first(kept + 1)).trim_suffix("]}\n"))
+  io.save("r", record_text(first(kept + 1)).trim_suffix("]}\n"))
   Disk.power_loss_after = each(0..16)
   file.finish(first(30)) catch _ {}
   Disk.restart(each(0..6))

@@ -1,13 +1,11 @@
 import ./difficulty { most_seats }
-import ./helpers { january }
+import ./helpers { january, record_text }
 import ./menu { Change }
 import ./record { Heard }
 import ./talk { Kind }
 
 const most_remarks = most_seats + most_seats / 2 + 1
 const most_missed = u8(most_seats * Change.all.count(change => change.is_dietary))
-
-fn whole(entries: [Entry]) -> Text { header + entries.map(entry => line(entry)).join("") }
 
 const first_line = `{"date":"2027-01-07","seats":3,"next_size":2,"is_perfect":false,`
   + `"dietary_missed":1,"remarks":[{"kind":"copied_order","is_lost":true}]}`
@@ -26,7 +24,7 @@ test "a record in the first format still opens" {
 }
 
 test "what's written reads back" (entries: List<Entry>) {
-  expect parse(whole(entries)) == Contents { entries, end: whole(entries).size }
+  expect parse(record_text(entries)) == Contents { entries, end: record_text(entries).size }
 }
 
 test "a line that's cut short or has lost bytes is left out" (
@@ -34,7 +32,7 @@ test "a line that's cut short or has lost bytes is left out" (
   last: Entry,
   at: u16,
 ) {
-  before = whole(earlier)
+  before = record_text(earlier)
   torn = line(Entry {
     ..last,
     dietary_missed: min(last.dietary_missed, most_missed),
@@ -50,7 +48,7 @@ test "a line that's cut short or has lost bytes is left out" (
 
 test "a whole last entry counts without its newline" (earlier: List<Entry>, last: Entry) {
   entries = earlier + [last]
-  text = copy whole(entries).trim_end()
+  text = copy record_text(entries).trim_end()
   for end in ["", "\0", "\0\0]}\n"] {
     expect parse(text + end) == Contents { entries, end: text.size, left_out: end.bytes }
   }

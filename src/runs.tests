@@ -314,12 +314,6 @@ test "the report and the drill both say that an unfinished end was left out" {
   })
 }
 
-// A record of nine tickets whose lines all differ in length.
-fn mixed_record() -> Text {
-  lines = List.filled_by(9, at => record_format.line(helpers.entry(at + 1, remarks: at + 4)))
-  record_format.header + lines.join("")
-}
-
 type Damage = zeros | letters | hole
 
 test "however a record is damaged, no ticket is lost without a word, nor more than a line's worth" (
@@ -328,7 +322,8 @@ test "however a record is damaged, no ticket is lost without a word, nor more th
   spared: u8,
 ) {
   scenarios.run(main.main, autostart: false, () => {
-    saved = mixed_record()
+    // Its lines all differ in length.
+    saved = helpers.record_text(List.filled_by(9, at => helpers.entry(at + 1, remarks: at + 4)))
     to = saved.size - spared
     from = to - size % to
     damaged = match damage {

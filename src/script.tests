@@ -1,4 +1,4 @@
-import ./helpers { expect_sense }
+import ./helpers { expect_change_after_copy, expect_full_talk, expect_sense }
 
 test "every remark makes sense when it's said" (size: TableSize, seed: u64) {
   expect_sense(invent(size, seed))
@@ -10,17 +10,11 @@ test "copies of copies can add up to five changes" {
 }
 
 test "everyone orders, and the talk grows with the table" (size: TableSize, seed: u64) {
-  remarks = invent(size, seed).remarks
-  for seat in 0..size { expect remarks.any(remark => remark.seat == seat) }
-  expect remarks.size == size + size / 2 + 1
+  expect_full_talk(invent(size, seed), size)
 }
 
 test "every table has a change of mind after a copy" (size: TableSize, seed: u64) {
-  var earlier = copy invent(size, seed).remarks
-  last = earlier.pop() else panic("nobody spoke")
-  expect earlier.any(remark => {
-    remark.request is :same_as(source, _) and (last.seat == source or last.seat == remark.seat)
-  })
+  expect_change_after_copy(invent(size, seed))
 }
 
 test "nobody ever has food that they said they can't eat" {
