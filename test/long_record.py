@@ -4,18 +4,17 @@ real kill."""
 import datetime
 import json
 import os
-import pty
-import re
 import resource
 import signal
 import subprocess
 import tempfile
-import termios
+
+from terminal import END, PROGRAM, RIGHT, Drill, send_blank, to_ticket
 
 signal.alarm(60)
 folder = tempfile.TemporaryDirectory()
 path = os.path.join(folder.name, "r")
-command = [os.path.abspath(os.environ["PROGRAM"]), "--record", path]
+command = [PROGRAM, "--record", path]
 
 # Ten tickets a day, each of which lost a cancellation: the kind that takes longest to invent.
 with open(path, "w") as record:
@@ -26,17 +25,6 @@ with open(path, "w") as record:
         entry = dict(date=str(date), seats=8, next_size=8, is_perfect=False, dietary_missed=0)
         record.write(json.dumps(dict(entry, remarks=remarks)) + "\n")
 
-ours, theirs = pty.openpty()
-termios.tcsetwinsize(theirs, (24, 80))
-drill = subprocess.Popen(command + ["--seed", "1"], stdin=theirs, stdout=theirs, stderr=theirs)
-
-
-def press(keys, pattern):
-    os.write(ours, keys)
-    output = b""
-    while not re.search(pattern, output):
-        output += os.read(ours, 65536)
-
 
 def expect_tickets(count):
     report = subprocess.run(command + ["--report"], capture_output=True, text=True, check=True)
@@ -44,26 +32,24 @@ def expect_tickets(count):
     assert report.stdout.endswith("2020-01-01: dietary missed 0, perfect 0 of 10, largest perfect table none\n")
 
 
-try:
-    press(b"", rb"Menu")
+with Drill("--record", path, "--seed", "1") as drill:
     second = subprocess.run(command, capture_output=True, text=True)
     assert second.returncode == 1 and "in use" in second.stderr, second
 
     # Only Linux can limit a running program's files.
     can_limit = hasattr(resource, "prlimit")
+    pid = drill.process.pid
     if can_limit:
-        usual = resource.prlimit(drill.pid, resource.RLIMIT_FSIZE)
-        resource.prlimit(drill.pid, resource.RLIMIT_FSIZE, (os.path.getsize(path) + 30, usual[1]))
-    press(b" " * 14 + b"\r" * 9, rb"Not saved" if can_limit else rb"Replay")
+        usual = resource.prlimit(pid, resource.RLIMIT_FSIZE)
+        resource.prlimit(pid, resource.RLIMIT_FSIZE, (os.path.getsize(path) + 30, usual[1]))
+    drill.press(to_ticket(8) + send_blank(8), until="Not saved" if can_limit else "Replay")
     expect_tickets(20_000 if can_limit else 20_001)
     if can_limit:
-        resource.prlimit(drill.pid, resource.RLIMIT_FSIZE, usual)
+        resource.prlimit(pid, resource.RLIMIT_FSIZE, usual)
 
-    press(b"p", rb"Remark 1 of 11")
-    press(b" " * 11 + b"\r" * 8 + b"\x1b[C" * 3, rb"20002")
-    press(b"\x1b[F", rb"2020-01-01")
-finally:
-    drill.kill()
-    drill.wait()
+    drill.press("p", until="Remark 1 of 11")
+    drill.press(to_ticket(7, key="") + send_blank(7) + RIGHT * 3, until="20002")
+    drill.press(END, until="2020-01-01")
+    drill.process.kill()
 
 expect_tickets(20_002)

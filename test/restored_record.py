@@ -3,16 +3,15 @@
 import json
 import os
 import pathlib
-import pty
 import signal
 import subprocess
 import tempfile
-import termios
+
+from terminal import Drill
 
 signal.alarm(120)
 folder = tempfile.TemporaryDirectory()
 path = pathlib.Path(folder.name, "ana")
-command = [os.path.abspath(os.environ["PROGRAM"]), "--record", "ana"]
 
 entry = dict(date="2027-01-07", seats=8, next_size=8, is_perfect=True, dietary_missed=0)
 entry["remarks"] = [{"kind": "cancellation", "is_lost": False}] * 13
@@ -24,19 +23,11 @@ other = mine.replace("2027", "2026", 1)
 def stop_after(change):
     """Returns what the drill said on standard error."""
     path.write_text(mine)
-    ours, theirs = pty.openpty()
-    termios.tcsetwinsize(theirs, (24, 80))
-    drill = subprocess.Popen(command, cwd=folder.name, stdin=theirs, stdout=theirs, stderr=subprocess.PIPE)
-    try:
-        output = b""
-        while b"quit" not in output:
-            output += os.read(ours, 65536)
+    with Drill("--record", "ana", cwd=folder.name, stderr=subprocess.PIPE) as drill:
         change()
-        drill.terminate()
-        assert drill.wait() == -signal.SIGTERM
-        return drill.stderr.read().decode()
-    finally:
-        drill.kill()
+        drill.process.terminate()
+        assert drill.process.wait() == -signal.SIGTERM
+        return drill.process.stderr.read().decode()
 
 
 def overwrite_keeping_size_and_time():
