@@ -6,6 +6,7 @@ import ./app { App }
 import ./keyboard { first_table, page_down, second_table, to_ticket }
 import ./party { Party }
 import ./helpers { january, orders, talk_of }
+import ./ticket { Draft }
 import ./view
 
 // The screens on which nothing may be cut short.
@@ -57,6 +58,11 @@ pub fn Player.frame_after(edit self, keys: Str) -> Frame {
 
 // Returns the text on the screen after these keys.
 pub fn Player.press(edit self, keys: Str) -> Text { @frame_after(keys).text() }
+
+pub fn Player.draft(self) -> Draft {
+  :writing(draft) = @state.stage else panic("the ticket was sent")
+  draft
+}
 
 // Pages down until all of `text` has been seen, in order. Each word has to be on a screen with the
 // one before it, so no row can have been skipped or cut short.
