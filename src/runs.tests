@@ -11,6 +11,8 @@ import ./record_format
 
 with scenarios
 
+// ---- Helpers: playing a drill ----
+
 const to_progress = right.repeat(3)
 
 fn screen(run: HostProcess) -> Text {
@@ -40,11 +42,116 @@ fn quit(run: HostProcess) {
   expect run.wait_for_exit(1s) == 0
 }
 
+// Ends a drill in each of the ways that it handles.
+fn quit_any_way(run: HostProcess) {
+  code = each(0, 130, 129, 143)
+  match code {
+    0 => run.type_text(escape)
+    130 => run.type_text(ctrl_c)
+    129 => run.signal(:hup)
+    else => run.signal(:term)
+  }
+
+  expect run.wait_for_exit(1s) == code
+}
+
+// ---- Helpers: what the program says ----
+
+const left_out = "table-order: an unfinished end of r was left out"
+
+const replaced = "table-order: not every ticket was saved: something else has taken the place of r"
+
+// Returns what a drill that has ended said on standard error.
+fn warnings(run: HostProcess) -> List<Text> {
+  said = run.terminal_output().split_text("table-order:").map(part => "{part.cut('\r').0}")
+  said[1..].map(words => "table-order:{words}")
+}
+
+fn report() -> Text {
+  printed = run_command("--record r --report")
+  expect printed.exit_code == 0 and printed.stderr == ""
+  printed.stdout
+}
+
+fn totals(missed: Int, perfect: Str) -> Text {
+  "Dietary requests missed: {missed}\nPerfect tickets: {perfect}\n"
+}
+
+const after_two_tickets = """
+  Dietary requests missed: 1
+  Perfect tickets: 1 of 2
+  Remarks lost lately:
+    copies 0 of 2
+    amendments 2 of 3
+    switches 0 of 2
+    cancellations 0 of 0
+    plain orders 0 of 5
+  Weak spot: amendments
+  2027-01-07: dietary missed 1, perfect 1 of 2, largest perfect table 3
+
+  """
+
+const after_three_tickets = """
+  Dietary requests missed: 4
+  Perfect tickets: 1 of 3
+  Remarks lost lately:
+    copies 1 of 3
+    amendments 3 of 4
+    switches 1 of 3
+    cancellations 0 of 0
+    plain orders 2 of 7
+  Weak spot: amendments
+  2027-01-08: dietary missed 3, perfect 0 of 1, largest perfect table none
+  2027-01-07: dietary missed 1, perfect 1 of 2, largest perfect table 3
+
+  """
+
+// ---- Helpers: the disk, on which the record is named r ----
+
 fn files() -> Map<Text, List<u8>> { main_host().edit_disk(disk => copy disk.files) }
 
 fn set_free_bytes(count: Int) { main_host().edit_disk(disk => disk.free_bytes = count) }
 
 fn saved_tickets() -> Size? { record_format.parse(try read_file("r"))?.entries.size }
+
+fn remove_record() {
+  _ = main_host().edit_disk(disk => disk.files.swap_remove("r"))
+}
+
+// Sends 30 blank tickets to a new record, and returns the file.
+fn long_record() -> Text {
+  run = start_drill("--record r --seed 3", 3)
+  press(
+    run,
+    blank_table(3) + blank_table(2, "n").repeat(29) + to_progress,
+    "Perfect tickets: 0 of 30",
+  )
+  quit(run)
+  saved = read_file("r") else panic("there's no record")
+  expect saved.size == 7463 and report().starts_with(totals(31, "0 of 30"))
+  saved
+}
+
+fn last_line_start(saved: Str) -> Size { saved.trim_end().cut_last('\n').0.size + 1 }
+
+fn with_zeros(saved: Str, from: Size, to: Size) -> Text {
+  saved[..from] + "\0".repeat(to - from) + saved[to..]
+}
+
+type Damage = zeros | letters | hole
+
+// ---- Everyday use, and the report ----
+
+test "without --record, Progress has this run's tickets, and no file is written" {
+  scenarios.run(main.main, autostart: false, () => {
+    before = files()
+    run = start_drill("--seed 3", 3)
+    press(run, first_table + second_table + to_progress, "Perfect tickets: 1 of 2")
+    expect not screen(run).contains("Not saved")
+    quit(run)
+    expect files() == before
+  })
+}
 
 test "a run starts at the size that the record's last review announced" {
   scenarios.run(main.main, autostart: false, () => {
@@ -57,16 +164,57 @@ test "a run starts at the size that the record's last review announced" {
   })
 }
 
-test "without --record, Progress has this run's tickets, and no file is written" {
+test "a trainer follows two days of training, through a kill" {
   scenarios.run(main.main, autostart: false, () => {
+    move_clock(day * -53)  // The machine starts on 2027-03-01.
+    run = start_drill("--record r --seed 3", 3)
+    press(run, first_table + second_table + to_progress, "Weak spot")
+    for line in after_two_tickets.lines() { expect screen(run).contains("│ {line} ") }
     before = files()
-    run = start_drill("--seed 3", 3)
-    press(run, first_table + second_table + to_progress, "Perfect tickets: 1 of 2")
-    expect not screen(run).contains("Not saved")
+    expect report() == after_two_tickets and files() == before
+
+    press(run, to_ticket(3, "p") + "zz\r\r\r\r", "Not sent")
+    run.signal(:kill)
+    expect run.wait_for_exit(1s) is not none and report() == after_two_tickets
+
+    move_clock(day)
+    next_day = start_drill("--record r --seats 3 --seed 3", 3)
+    press(next_day, blank_table(3), "Mistake 1 of 10")
+    quit(next_day)
+    expect next_day.terminal_output()
+      .replace("\r", "")
+      .ends_with("Dietary requests missed: 3\nPerfect tickets: 0 of 1\nDishes 0/3 · Changes 0/7\n")
+    expect report() == after_three_tickets
+  })
+}
+
+test "a ticket has the local date on which it was marked" {
+  scenarios.run(main.main, autostart: false, () => {
+    (zone, dates) = each(("HST10", "2027-03-01 2027-02-28"), ("Nowhere/Land", "2027-03-01"))
+    run = start_drill("TZ={zone} --record r --seed 3", 3)
+    press(run, first_table, "A perfect ticket!")
+    move_clock(2h)  // From 09:00 UTC, that's past midnight in Hawaii.
+    press(run, second_table, "You missed")
     quit(run)
+    expect report().lines()[9..].map(line => line.cut(':').0).join(" ") == dates
+  })
+}
+
+test "--report needs a record, and changes nothing" {
+  scenarios.run(main.main, autostart: false, () => {
+    write_file("r", "")
+    write_file("hello", "hello")
+    before = files()
+    expect report() == "No tickets yet.\n"
+    (arguments, code) =
+      each(("", 2), ("--record missing", 1), ("--record hello", 1), ("--record .", 1))
+    refused = run_command("--report {arguments}")
+    expect refused.exit_code == code and refused.stdout == "" and refused.stderr != ""
     expect files() == before
   })
 }
+
+// ---- A file that can't be used ----
 
 test "a file that can't be used stops the drill from starting, and nothing changes" {
   scenarios.run(main.main, autostart: false, () => {
@@ -107,6 +255,8 @@ test "of two drills that start together, just one gets the record" {
   })
 }
 
+// ---- Failed saves and power cuts ----
+
 test "on a full disk the drill goes on, and the next ticket saves both" {
   scenarios.run(main.main, autostart: false, () => {
     run = start_drill("--record r --seed 3", 3)
@@ -134,91 +284,6 @@ test "quitting saves what wasn't saved, or says that it couldn't" {
     expect run.wait_for_exit(1s) is not none
     expect saved_tickets() == if has_room { 1 } else { 0 }
     expect run.terminal_output().contains("not every ticket was saved") != has_room
-  })
-}
-
-fn report() -> Text {
-  printed = run_command("--record r --report")
-  expect printed.exit_code == 0 and printed.stderr == ""
-  printed.stdout
-}
-
-const after_two_tickets = """
-  Dietary requests missed: 1
-  Perfect tickets: 1 of 2
-  Remarks lost lately:
-    copies 0 of 2
-    amendments 2 of 3
-    switches 0 of 2
-    cancellations 0 of 0
-    plain orders 0 of 5
-  Weak spot: amendments
-  2027-01-07: dietary missed 1, perfect 1 of 2, largest perfect table 3
-
-  """
-
-const after_three_tickets = """
-  Dietary requests missed: 4
-  Perfect tickets: 1 of 3
-  Remarks lost lately:
-    copies 1 of 3
-    amendments 3 of 4
-    switches 1 of 3
-    cancellations 0 of 0
-    plain orders 2 of 7
-  Weak spot: amendments
-  2027-01-08: dietary missed 3, perfect 0 of 1, largest perfect table none
-  2027-01-07: dietary missed 1, perfect 1 of 2, largest perfect table 3
-
-  """
-
-test "a trainer follows two days of training, through a kill" {
-  scenarios.run(main.main, autostart: false, () => {
-    move_clock(day * -53)  // The machine starts on 2027-03-01.
-    run = start_drill("--record r --seed 3", 3)
-    press(run, first_table + second_table + to_progress, "Weak spot")
-    for line in after_two_tickets.lines() { expect screen(run).contains("│ {line} ") }
-    before = files()
-    expect report() == after_two_tickets and files() == before
-
-    press(run, to_ticket(3, "p") + "zz\r\r\r\r", "Not sent")
-    run.signal(:kill)
-    expect run.wait_for_exit(1s) is not none and report() == after_two_tickets
-
-    move_clock(day)
-    next_day = start_drill("--record r --seats 3 --seed 3", 3)
-    press(next_day, blank_table(3), "Mistake 1 of 10")
-    quit(next_day)
-    expect next_day.terminal_output()
-      .replace("\r", "")
-      .ends_with("Dietary requests missed: 3\nPerfect tickets: 0 of 1\nDishes 0/3 · Changes 0/7\n")
-    expect report() == after_three_tickets
-  })
-}
-
-test "--report needs a record, and changes nothing" {
-  scenarios.run(main.main, autostart: false, () => {
-    write_file("r", "")
-    write_file("hello", "hello")
-    before = files()
-    expect report() == "No tickets yet.\n"
-    (arguments, code) =
-      each(("", 2), ("--record missing", 1), ("--record hello", 1), ("--record .", 1))
-    refused = run_command("--report {arguments}")
-    expect refused.exit_code == code and refused.stdout == "" and refused.stderr != ""
-    expect files() == before
-  })
-}
-
-test "a ticket has the local date on which it was marked" {
-  scenarios.run(main.main, autostart: false, () => {
-    (zone, dates) = each(("HST10", "2027-03-01 2027-02-28"), ("Nowhere/Land", "2027-03-01"))
-    run = start_drill("TZ={zone} --record r --seed 3", 3)
-    press(run, first_table, "A perfect ticket!")
-    move_clock(2h)  // From 09:00 UTC, that's past midnight in Hawaii.
-    press(run, second_table, "You missed")
-    quit(run)
-    expect report().lines()[9..].map(line => line.cut(':').0).join(" ") == dates
   })
 }
 
@@ -250,46 +315,25 @@ test "whatever fails, the record opens, with each ticket that was shown as saved
   })
 }
 
-// Sends 30 blank tickets to a new record, and returns the file.
-fn long_record() -> Text {
-  run = start_drill("--record r --seed 3", 3)
-  press(
-    run,
-    blank_table(3) + blank_table(2, "n").repeat(29) + to_progress,
-    "Perfect tickets: 0 of 30",
-  )
-  quit(run)
-  saved = read_file("r") else panic("there's no record")
-  expect saved.size == 7463 and report().starts_with(totals(31, "0 of 30"))
-  saved
-}
+// ---- A record that was damaged between runs ----
 
-fn totals(missed: Int, perfect: Str) -> Text {
-  "Dietary requests missed: {missed}\nPerfect tickets: {perfect}\n"
-}
-
-fn last_line_start(saved: Str) -> Size { saved.trim_end().cut_last('\n').0.size + 1 }
-
-fn with_zeros(saved: Str, from: Size, to: Size) -> Text {
-  saved[..from] + "\0".repeat(to - from) + saved[to..]
-}
-
-test "a record with zeros over several of its last tickets is refused, and left as it was" {
+test "a last ticket counts without its newline, and the next goes on a line of its own" {
   scenarios.run(main.main, autostart: false, () => {
     saved = long_record()
-    last = last_line_start(saved)
-    for damaged in [with_zeros(saved, 4096, saved.size), with_zeros(saved, last - 512, last)] {
-      write_file("r", damaged)
-      for arguments in ["--record r --report", "--record r"] {
-        expect run_command(arguments)
-          == CommandResult { exit_code: 1, stderr: "table-order: r isn't a trainee's record\n" }
-        expect read_file("r") == damaged
-      }
+    write_file("r", saved.trim_end())
+    expect report().starts_with(totals(31, "0 of 30"))
+    for sends in [false, true] {
+      expect read_file("r") == saved.trim_end()
+      run = start_drill("--record r --seed 3", 2)
+      if sends { press(run, blank_table(2), "Mistake 1 of") }
+      quit(run)
+      expect not run.terminal_output().contains("table-order:")
     }
+
+    expect report().contains("Perfect tickets: 0 of 31\n")
+    expect read_file("r")?.starts_with(saved) == true
   })
 }
-
-const left_out = "table-order: an unfinished end of r was left out"
 
 test "the report and the drill both say that an unfinished end was left out" {
   scenarios.run(main.main, autostart: false, () => {
@@ -314,7 +358,20 @@ test "the report and the drill both say that an unfinished end was left out" {
   })
 }
 
-type Damage = zeros | letters | hole
+test "a record with zeros over several of its last tickets is refused, and left as it was" {
+  scenarios.run(main.main, autostart: false, () => {
+    saved = long_record()
+    last = last_line_start(saved)
+    for damaged in [with_zeros(saved, 4096, saved.size), with_zeros(saved, last - 512, last)] {
+      write_file("r", damaged)
+      for arguments in ["--record r --report", "--record r"] {
+        expect run_command(arguments)
+          == CommandResult { exit_code: 1, stderr: "table-order: r isn't a trainee's record\n" }
+        expect read_file("r") == damaged
+      }
+    }
+  })
+}
 
 test "however a record is damaged, no ticket is lost without a word, nor more than a line's worth" (
   damage: Damage,
@@ -343,31 +400,41 @@ test "however a record is damaged, no ticket is lost without a word, nor more th
   })
 }
 
-test "a last ticket counts without its newline, and the next goes on a line of its own" {
+// ---- A record that loses tickets during a run is restored ----
+
+test "quitting restores a record that was removed or cut, even if no ticket was sent in that run" {
   scenarios.run(main.main, autostart: false, () => {
-    saved = long_record()
-    write_file("r", saved.trim_end())
-    expect report().starts_with(totals(31, "0 of 30"))
-    for sends in [false, true] {
-      expect read_file("r") == saved.trim_end()
-      run = start_drill("--record r --seed 3", 2)
-      if sends { press(run, blank_table(2), "Mistake 1 of") }
+    var run = start_drill("--record r --seed 3", 3)
+    press(run, first_table, "A perfect ticket!")
+    if each(false, true) {
       quit(run)
-      expect not run.terminal_output().contains("table-order:")
+      run = start_drill("--record r --seed 3", 4)
     }
 
-    expect report().contains("Perfect tickets: 0 of 31\n")
-    expect read_file("r")?.starts_with(saved) == true
+    if each(true, false) {
+      remove_record()
+    } else {
+      write_file("r", (read_file("r") else "")[..99])
+    }
+
+    quit_any_way(run)
+    expect warnings(run).is_empty() and report().starts_with(totals(0, "1 of 1"))
   })
 }
 
-const replaced = "table-order: not every ticket was saved: something else has taken the place of r"
-
-// Returns what a drill that has ended said on standard error.
-fn warnings(run: HostProcess) -> List<Text> {
-  said = run.terminal_output().split_text("table-order:").map(part => "{part.cut('\r').0}")
-  said[1..].map(words => "table-order:{words}")
+test "quitting restores the tickets that an older copy lacks" {
+  scenarios.run(main.main, autostart: false, () => {
+    run = start_drill("--record r --seed 3", 3)
+    press(run, first_table, "A perfect ticket!")
+    older = read_file("r") else ""
+    press(run, blank_table(4, "n"), "Mistake 1 of")
+    write_file("r", older)
+    quit(run)
+    expect warnings(run).is_empty() and report().starts_with(totals(3, "1 of 2"))
+  })
 }
+
+// ---- Anything else in its place is left alone ----
 
 test "something else in the record's place is left alone, even at the same size" {
   scenarios.run(main.main, autostart: false, () => {
@@ -393,43 +460,6 @@ test "something else in the record's place is left alone, even at the same size"
   })
 }
 
-// Ends a drill in each of the ways that it handles.
-fn quit_any_way(run: HostProcess) {
-  code = each(0, 130, 129, 143)
-  match code {
-    0 => run.type_text(escape)
-    130 => run.type_text(ctrl_c)
-    129 => run.signal(:hup)
-    else => run.signal(:term)
-  }
-
-  expect run.wait_for_exit(1s) == code
-}
-
-fn remove_record() {
-  _ = main_host().edit_disk(disk => disk.files.swap_remove("r"))
-}
-
-test "quitting restores a record that was removed or cut, even if no ticket was sent in that run" {
-  scenarios.run(main.main, autostart: false, () => {
-    var run = start_drill("--record r --seed 3", 3)
-    press(run, first_table, "A perfect ticket!")
-    if each(false, true) {
-      quit(run)
-      run = start_drill("--record r --seed 3", 4)
-    }
-
-    if each(true, false) {
-      remove_record()
-    } else {
-      write_file("r", (read_file("r") else "")[..99])
-    }
-
-    quit_any_way(run)
-    expect warnings(run).is_empty() and report().starts_with(totals(0, "1 of 1"))
-  })
-}
-
 test "quitting says that something else has taken the record's place" {
   scenarios.run(main.main, autostart: false, () => {
     run = start_drill("--record r --seed 3", 3)
@@ -437,18 +467,6 @@ test "quitting says that something else has taken the record's place" {
     write_file("r", "hello")
     quit_any_way(run)
     expect warnings(run) == [replaced] and read_file("r") == "hello"
-  })
-}
-
-test "quitting restores the tickets that an older copy lacks" {
-  scenarios.run(main.main, autostart: false, () => {
-    run = start_drill("--record r --seed 3", 3)
-    press(run, first_table, "A perfect ticket!")
-    older = read_file("r") else ""
-    press(run, blank_table(4, "n"), "Mistake 1 of")
-    write_file("r", older)
-    quit(run)
-    expect warnings(run).is_empty() and report().starts_with(totals(3, "1 of 2"))
   })
 }
 
