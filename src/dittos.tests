@@ -96,6 +96,14 @@ test "a digit belongs to a ditto just when the cursor is right after its =" {
   expect trainee.draft().lines.join("|") == lines
 }
 
+test "a jump from a line with a ditto leaves its cursor at the end" {
+  var trainee = at_ticket(App.new(3, 3))
+  _ = trainee.press("cm np xe ng3=1 ph{home}2so vg3 xn -ng")
+  expect trainee.draft().lines[2] == "=1 ph xn -ng"
+  review = trainee.press("\r\r")
+  expect review.contains("A perfect ticket!") and review.contains("Dishes 3/3 · Changes 7/7")
+}
+
 // ---- Slips ----
 
 test "a slip in a ditto stops the ticket, gives its reason and costs nothing" {

@@ -1,4 +1,5 @@
 // These tests run the real main on a fake terminal. Time is simulated, so waiting takes no time.
+import file_details
 import sockets { FakeSignals }
 import system { FakeDisk, FakeEnv, FakeLog, FakeStdin, FakeStdout }
 import unix { FakeTerminal }
@@ -38,6 +39,15 @@ test "the terminal is put back after SIGTERM" {
 test "it says so if there's no terminal" {
   Terminal.attached = false
   expect main() == 1 and Log.lines.any(line => line.contains("can't use the terminal"))
+}
+
+test "an empty file doesn't start a record in a folder that can't be written" {
+  Fs.files["records/ana"] = []
+  file_details.chmod("records", 0o555)
+  Env.arguments = ["--record", "records/ana"]
+  expect main() == 1 and Fs.files["records/ana"].is_empty()
+  said = Log.lines.join("")
+  expect said.contains("can't use the record") and said.contains("access is denied")
 }
 
 test "--seats sets the size of the first table" {

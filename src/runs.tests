@@ -32,6 +32,13 @@ fn start_drill(arguments: Str, seats: Int) -> HostProcess {
   run
 }
 
+// Returns a drill that has sent one perfect ticket to a new record.
+fn after_first_ticket() -> HostProcess {
+  run = start_drill("--record r --seed 3", 3)
+  press(run, first_table, "A perfect ticket!")
+  run
+}
+
 // A simulation can hold up each of a run's waits for seconds.
 fn has_started_or_ended(run: HostProcess) -> Bool {
   run.exit_code() is not none or screen(run).contains("Table 1")
@@ -56,6 +63,11 @@ fn quit_any_way(run: HostProcess) {
 }
 
 // ---- Helpers: what the program says ----
+
+const not_a_record = CommandResult {
+  exit_code: 1,
+  stderr: "table-order: r isn't a trainee's record\n",
+}
 
 const left_out = "table-order: an unfinished end of r was left out"
 
@@ -155,8 +167,7 @@ test "without --record, Progress has this run's tickets, and no file is written"
 
 test "a run starts at the size that the record's last review announced" {
   scenarios.run(main.main, autostart: false, () => {
-    run = start_drill("--record r --seed 3", 3)
-    press(run, first_table, "A perfect ticket!")
+    run = after_first_ticket()
     quit(run)
     quit(start_drill("--record r --seats 3", 3))
     quit(start_drill("--record r", 4))
@@ -214,6 +225,19 @@ test "--report needs a record, and changes nothing" {
   })
 }
 
+test "--report makes no use of --seats and --seed, but refuses a wrong value" {
+  scenarios.run(main.main, autostart: false, () => {
+    quit(after_first_ticket())
+    before = files()
+    expect run_command("--record r --report --seats 8 --seed 9")
+      == CommandResult { exit_code: 0, stdout: report() }
+    wrong_option = "table-order: --seats must be 2 to 8 (see --help)\n"
+    expect run_command("--record r --report --seats 9")
+      == CommandResult { exit_code: 2, stderr: wrong_option }
+    expect files() == before
+  })
+}
+
 // ---- A file that can't be used ----
 
 test "a file that can't be used stops the drill from starting, and nothing changes" {
@@ -259,8 +283,7 @@ test "of two drills that start together, just one gets the record" {
 
 test "on a full disk the drill goes on, and the next ticket saves both" {
   scenarios.run(main.main, autostart: false, () => {
-    run = start_drill("--record r --seed 3", 3)
-    press(run, first_table, "A perfect ticket!")
+    run = after_first_ticket()
     set_free_bytes(each(0, 30))
     press(run, second_table, "Not saved")
     expect screen(run).contains("You missed a dietary request.") and saved_tickets() == 1
@@ -365,8 +388,7 @@ test "a record with zeros over several of its last tickets is refused, and left 
     for damaged in [with_zeros(saved, 4096, saved.size), with_zeros(saved, last - 512, last)] {
       write_file("r", damaged)
       for arguments in ["--record r --report", "--record r"] {
-        expect run_command(arguments)
-          == CommandResult { exit_code: 1, stderr: "table-order: r isn't a trainee's record\n" }
+        expect run_command(arguments) == not_a_record
         expect read_file("r") == damaged
       }
     }
@@ -400,12 +422,28 @@ test "however a record is damaged, no ticket is lost without a word, nor more th
   })
 }
 
+test "a last ticket counts with a zero in place of its newline, and the next save mends that" {
+  scenarios.run(main.main, autostart: false, () => {
+    quit(after_first_ticket())
+    saved = read_file("r") else ""
+    write_file("r", saved.trim_end() + "\0")
+    printed = run_command("--record r --report")
+    expect printed.exit_code == 0 and printed.stdout.starts_with(totals(0, "1 of 1"))
+    expect printed.stderr == "{left_out}\n"
+
+    run = start_drill("--record r --seed 3", 4)
+    press(run, blank_table(4), "Mistake 1 of")
+    quit(run)
+    expect warnings(run) == [left_out] and read_file("r")?.starts_with(saved) == true
+    expect report().contains("Perfect tickets: 1 of 2\n")
+  })
+}
+
 // ---- A record that loses tickets during a run is restored ----
 
 test "quitting restores a record that was removed or cut, even if no ticket was sent in that run" {
   scenarios.run(main.main, autostart: false, () => {
-    var run = start_drill("--record r --seed 3", 3)
-    press(run, first_table, "A perfect ticket!")
+    var run = after_first_ticket()
     if each(false, true) {
       quit(run)
       run = start_drill("--record r --seed 3", 4)
@@ -424,13 +462,23 @@ test "quitting restores a record that was removed or cut, even if no ticket was 
 
 test "quitting restores the tickets that an older copy lacks" {
   scenarios.run(main.main, autostart: false, () => {
-    run = start_drill("--record r --seed 3", 3)
-    press(run, first_table, "A perfect ticket!")
+    run = after_first_ticket()
     older = read_file("r") else ""
     press(run, blank_table(4, "n"), "Mistake 1 of")
     write_file("r", older)
     quit(run)
     expect warnings(run).is_empty() and report().starts_with(totals(3, "1 of 2"))
+  })
+}
+
+test "quitting restores a record that's cut in its header, which the report refuses" {
+  scenarios.run(main.main, autostart: false, () => {
+    run = after_first_ticket()
+    saved = read_file("r") else ""
+    write_file("r", saved[..10])
+    expect run_command("--record r --report") == not_a_record
+    quit(run)
+    expect warnings(run).is_empty() and read_file("r") == saved
   })
 }
 
@@ -462,8 +510,7 @@ test "something else in the record's place is left alone, even at the same size"
 
 test "quitting says that something else has taken the record's place" {
   scenarios.run(main.main, autostart: false, () => {
-    run = start_drill("--record r --seed 3", 3)
-    press(run, first_table, "A perfect ticket!")
+    run = after_first_ticket()
     write_file("r", "hello")
     quit_any_way(run)
     expect warnings(run) == [replaced] and read_file("r") == "hello"
@@ -472,8 +519,7 @@ test "quitting says that something else has taken the record's place" {
 
 test "quitting leaves alone a copy that a second drill has added to" {
   scenarios.run(main.main, autostart: false, () => {
-    run = start_drill("--record r --seed 3", 3)
-    press(run, first_table, "A perfect ticket!")
+    run = after_first_ticket()
     saved = read_file("r") else ""
     remove_record()
     write_file("r", saved)
@@ -484,5 +530,18 @@ test "quitting leaves alone a copy that a second drill has added to" {
       quit(ending)
       expect warnings(ending).is_empty() and read_file("r") == before and saved_tickets() == 2
     }
+  })
+}
+
+test "quitting leaves alone a line after my tickets, though the record is refused until it's gone" {
+  scenarios.run(main.main, autostart: false, () => {
+    run = after_first_ticket()
+    saved = read_file("r") else ""
+    write_file("r", saved + "hello\n")
+    quit(run)
+    expect warnings(run).is_empty() and read_file("r") == saved + "hello\n"
+    expect run_command("--record r --report") == not_a_record
+    write_file("r", saved)
+    expect report().starts_with(totals(0, "1 of 1"))
   })
 }

@@ -83,6 +83,15 @@ test "a reason that's too long for the screen starts right below its line, at th
   expect rows[1].contains("8 Omar") and rows[2..9].all(row => row.contains("zzz"))
 }
 
+test "a resize brings the line and its words into sight, and typing goes on there" {
+  var trainee = at_ticket(App.new(8, 3))
+  _ = trainee.press("cm np xe ng8=1 ph")
+  trainee.session.resize((30, 12))
+  expect unwrapped(trainee.press("")).contains("8 Omar =1 ph pho, no peanuts, extra egg, no garlic")
+  screen = unwrapped(trainee.press(" xn"))
+  expect screen.contains("8 Omar =1 ph xn pho, no peanuts, extra egg, extra noodles, no garlic")
+}
+
 // ---- Otherwise the screen stays where the trainee put it ----
 
 test "a ticket opens at its top" {

@@ -214,6 +214,20 @@ test "every page offers to practice the weak spot, and p brings a table that dri
   expect remarks.size == 5 and last_words.count(remark => remark.request is :amend(_)) >= 2
 }
 
+test "below 34 columns, a review that offers practice doesn't list Esc, which still quits" {
+  columns = each(33, 34)
+  var trainee = player.at_weak_spot((columns, 12))
+  screen = unwrapped(trainee.press(""))
+  expect screen.contains("p practice amendments")
+  expect screen.contains("escape quit") == (columns == 34)
+
+  _ = trainee.press(escape)
+  shift = trainee.state.shift
+  expect trainee.session.has_quit()
+  expect (shift.tickets, shift.perfect, shift.dietary_missed) == (2, 1, 1)
+  expect shift.score.summary() == "Dishes 7/7 · Changes 11/13"
+}
+
 test "a practice table's ticket looks like any other, and is marked, sized and recorded like one" {
   var trainee = player.at_weak_spot(), other = player.at_weak_spot()
   var drilled = trainee.press(to_ticket(3, "p")), ordinary = other.press(to_ticket(3, "n"))
