@@ -47,7 +47,7 @@ pub fn open(path: Path) -> (RecordFile, List<Entry>) {
 
 // A save leaves the whole record or none of it. It makes a new file, which needs its own lock.
 fn start(path: Path, entries: [Entry]) -> io.Appender {
-  io.save(path, record_format.header + entries.map(entry => record_format.line(entry)).join(""))
+  io.save(path, record_format.encode(entries))
   io.open_appender(path, wait: 0s)
 }
 
@@ -83,7 +83,7 @@ fn RecordFile.is_all_in(self, found: [u8], entries: [Entry]) -> Bool {
 fn RecordFile.append(edit self, entries: [Entry]) {
   @fail_if_changed()
   for entry in entries[@saved..] {
-    if @expected[@end - 1] != '\n' { @add("\n") }
+    if not @expected[..@end].ends_with(record_format.newline) { @add(record_format.newline) }
     @written = max(@written, @saved + 1)
     @add(record_format.line(entry))
     @saved += 1
@@ -153,15 +153,11 @@ fn look_at(path: Path) -> List<u8> {
   }
 }
 
-fn is_cut_in_header(found: [u8]) -> Bool {
-  found.size < record_format.header.size and record_format.header.bytes.starts_with(found)
-}
-
 // Reads `found` if it's the record of `own`, an older copy of that, or one that's cut short.
 fn RecordFile.recognize(self, found: [u8], own: [Entry]) -> Contents {
   claim if succeeds { result.entries == own.first_items(result.entries.size) }
 
-  if is_cut_in_header(found) { return Contents { entries: [], end: 0 } }
+  if record_format.is_cut_in_header(found) { return Contents { entries: [], end: 0 } }
   contents = record_format.parse(found) else fail Replaced {}
   count = contents.entries.size
   if contents.entries != own.first_items(count) { fail Replaced {} }

@@ -3,8 +3,17 @@ import json
 import ./record { Entry }
 
 pub const header = "table-order record 1\n"
+pub const newline = "\n"
 
-pub fn line(entry: Entry) -> Text { json.encode(entry) + "\n" }
+pub fn line(entry: Entry) -> Text { json.encode(entry) + newline }
+
+pub fn encode(entries: [Entry]) -> Text { header + entries.map(entry => line(entry)).join("") }
+
+// Returns whether this is what's left of a record that was cut before the end of its header, even
+// to nothing.
+pub fn is_cut_in_header(found: [u8]) -> Bool {
+  found.size < header.size and header.bytes.starts_with(found)
+}
 
 // Returns whether this could be what a cut or a crash left of the entry's line.
 pub fn is_torn_line(text: [u8], entry: Entry) -> Bool {

@@ -24,6 +24,7 @@ test "a record in the first format still opens" {
 }
 
 test "what's written reads back" (entries: List<Entry>) {
+  expect encode(entries) == record_text(entries)
   expect parse(record_text(entries)) == Contents { entries, end: record_text(entries).size }
 }
 
@@ -91,3 +92,10 @@ expect parse("{header}\0\n{first_line}\n") is none
 expect parse("") == Contents { entries: [], end: 0 }
 expect parse("{header}{first_line}\0\n{first_line}") is none
 expect parse(header.trim_end()) is none
+
+test is_cut_in_header {
+  ""                       => true
+  "table-order record 1"   => true
+  "table-order record 1\n" => false
+  "hello"                  => false
+}
