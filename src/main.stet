@@ -64,7 +64,7 @@ fn finish(edit file: RecordFile?, options: Options, entries: [Entry]) {
     Log.line("table-order: not every ticket was saved: {reason}")
   }
 
-  warn_of_end(named, opened.left_out)
+  warn_of_end(named, opened.ledger.left_out)
 }
 
 fn warn_of_end(named: cli.File, left_out: [u8]) {

@@ -1,174 +1,165 @@
-// The file that keeps a record from run to run.
+// The file that keeps a record from run to run: locking it, saving to it and restoring it.
 import file_details
 import io
+import ./ledger { Identity, Ledger }
 import ./record { Entry }
 import ./record_format { Contents }
 
 pub data NotARecord {}
 
-// Something else has taken the place of a record that's in use.
+// Something else has taken the place of a record that's in use. Saves fail until that's gone.
 pub data Replaced {}
 
 fn contents_of(found: [u8]) -> Contents { record_format.parse(found) else fail NotARecord {} }
 
-fn bytes_at(path: Path) -> List<u8> { file_details.open_regular_file(path).read_all() }
+fn read_bytes(path: Path) -> List<u8> { file_details.open_regular_file(path).read_all() }
 
 // Reads a record without its lock, which a drill may hold.
-pub fn read(path: Path) -> Contents { contents_of(bytes_at(path)) }
+pub fn read(path: Path) -> Contents { contents_of(read_bytes(path)) }
 
-// A record that this drill has to itself. The lock is on the file, so it holds by any of its names,
-// and ends however the program does.
+// The lock is on the file, so it holds by any of its names, and ends however the program does.
+fn lock(path: Path) -> io.Appender { io.open_appender(path, wait: 0s) }
+
+// This leaves the whole record or none of it. It makes a new file, which needs its own lock.
+fn write_new_file(path: Path, entries: [Entry]) -> io.Appender {
+  io.save(path, record_format.encode(entries))
+  lock(path)
+}
+
+// A record that this drill has to itself.
 pub unique type RecordFile {
   path: Path,
-  // This is none if the file was replaced or removed, and hasn't been opened again.
+  // This is none if another program has touched the file, and it couldn't be opened again.
   log: io.Appender?,
-  // What the file should hold. After a failed save, it may stop anywhere from `end` on.
-  expected: List<u8>,
-  // How many entries are safely in the file, and where they end.
-  pub readonly saved: Size,
-  end: Size,
-  // How many entries have ever been in it, even in part. No copy of it can have more.
-  written: Size,
-  // An unfinished end that was found in the file, if any.
-  pub readonly left_out: List<u8>,
+  pub readonly ledger: Ledger,
 }
 
 pub fn open(path: Path) -> (RecordFile, List<Entry>) {
-  var log = io.open_appender(path, wait: 0s)
-  if log.size == 0 { log = start(path, []) }
+  var log = lock(path)
+  if log.size == 0 { log = write_new_file(path, []) }
   found = log.file.read_all()
-  Contents { entries, end, left_out } = contents_of(found)
+  contents = contents_of(found)
 
-  // A run that was killed may have left a line that isn't on the disk yet.
-  log.sync()
-  saved = entries.size
-  (RecordFile { path, log, expected: found, saved, end, written: saved, left_out }, entries)
+  var file = RecordFile { path, log: none, ledger: Ledger.new() }
+  file.hold(log, found, contents)
+  (file, take contents.entries)
 }
 
-// A save leaves the whole record or none of it. It makes a new file, which needs its own lock.
-fn start(path: Path, entries: [Entry]) -> io.Appender {
-  io.save(path, record_format.encode(entries))
-  io.open_appender(path, wait: 0s)
+fn RecordFile.hold(edit self, take log: io.Appender, take found: List<u8>, contents: Contents) {
+  // A run that was killed, or another program, may have left bytes that aren't on the disk yet.
+  log.sync()
+  @ledger.adopt(found, contents)
+  @log = log
 }
 
 // Adds the entries that the file lacks. `entries` is the whole record, so after a failure, the next
 // call makes up for it.
 pub fn RecordFile.save(edit self, entries: [Entry]) {
-  require @written <= entries.size
-  claim if succeeds { @saved == entries.size }
+  require @ledger.written <= entries.size
+  claim if succeeds { @ledger.saved == entries.size }
 
-  @append(entries) catch io.Error { reason: :changed, .. } {
-    @reopen(entries[..@written])
-    @append(entries)
-  }
+  if @save_if_untouched(entries) { return }
+  @reopen(entries)
+
+  // Unlike `Replaced`, this says nothing of whose the file is, only that it's still changing.
+  if not @save_if_untouched(entries) { fail io.error(@path, :changed) }
 }
 
 // Saves for the last time. A file that has every entry is left alone, whatever comes after them,
 // and even if another drill has it.
 pub fn RecordFile.finish(edit self, entries: [Entry]) {
-  @fail_if_changed() catch io.Error { reason: :changed, .. } {
-    if @is_all_in(look_at(@path), entries) { return }
+  if @is_untouched() or not @has_every_entry(entries) { @save(entries) }
+}
+
+fn RecordFile.has_every_entry(self, entries: [Entry]) -> Bool {
+  match @identify_unlocked(entries) {
+    :mine(contents) => contents.entries.size == entries.size
+    :mine_and_more => true
+    :mine_without_header | :something_else => false
   }
-
-  @save(entries)
 }
 
-fn RecordFile.is_all_in(self, found: [u8], entries: [Entry]) -> Bool {
-  if found.is_empty() or @written < entries.size { return false }
-  if @saved == entries.size and found.starts_with(@expected[..@end]) { return true }
-  contents = record_format.parse(found) else return false
-  contents.entries.first_items(entries.size) == entries
-}
+// Returns false if another program has touched the file, before the save or during it.
+fn RecordFile.save_if_untouched(edit self, entries: [Entry]) -> Bool {
+  claim if succeeds and result { @ledger.saved == entries.size }
 
-fn RecordFile.append(edit self, entries: [Entry]) {
-  @fail_if_changed()
-  for entry in entries[@saved..] {
-    if not @expected[..@end].ends_with(record_format.newline) { @add(record_format.newline) }
-    @written = max(@written, @saved + 1)
-    @add(record_format.line(entry))
-    @saved += 1
+  if not @is_untouched() { return false }
+  edit log = @log else return false
+  for entry in entries[@ledger.saved..] {
+    @ledger.write_entry(edit log, entry) catch io.Error { reason: :changed, .. } { return false }
   }
 
   // It may have been written over while a sync was waiting for the disk.
-  @fail_if_changed()
-}
-
-// Each step is synced by itself, so that a power cut can't mix it with the next.
-fn RecordFile.add(edit self, text: Str) {
-  edit log = @log else fail io.error(@path, :changed)
-
-  // A crash or a failed save may have left part of a line.
-  has_torn_end = log.size > @end
-  log.cut_to(@end)
-  if has_torn_end { log.sync() }
-
-  @expected.truncate(@end)
-  @expected.extend(text)
-  log.add(text)
-  log.sync()
-  @end = log.size
+  @is_untouched()
 }
 
 // Only the bytes can tell, since a copy that's written over the file may keep its size and time.
-fn RecordFile.fail_if_changed(self) {
-  log = @log else fail io.error(@path, :changed)
-  is_at_path = io.stat(@path) is some(named) and named.is_same_file(log.file.stat())
+fn RecordFile.is_untouched(self) -> Bool {
+  log = @log else return false
+  named = io.stat(@path) else return false
+  if not named.is_same_file(log.file.stat()) { return false }
+  found = log.file.read_all() catch io.Error { reason: :changed, .. } { return false }
+  @ledger.is_as_left(found)
+}
+
+fn RecordFile.identify_unlocked(self, entries: [Entry]) -> Identity {
+  found = read_bytes(@path) catch e {
+    return match e.reason {
+      :missing => :mine_without_header
+      :is_folder | :not_file => :something_else
+      else => fail e
+    }
+  }
+
+  @ledger.identify(found, entries)
+}
+
+// Takes hold of the record again, after another program has changed, replaced or removed its file.
+fn RecordFile.reopen(edit self, entries: [Entry]) {
+  @log = none
+
+  // Look before locking, since something else may be in use, or not be writable.
+  _ = contents_to_add_to(@identify_unlocked(entries))
+  kept = @read_locked(lock(@path), entries)
+  Locked { log, found, contents } = take @rewrite_if_needed(kept, entries)
+
+  // Even a new file has no header if another program has just cut it.
+  @hold(log, found, contents else fail io.error(@path, :changed))
+}
+
+// Returns none if there's no header to add lines to, and fails if the file has to be left alone.
+fn contents_to_add_to(take identity: Identity) -> Contents? {
+  match take identity {
+    :mine(contents) => contents
+    :mine_without_header => none
+    :mine_and_more | :something_else => fail Replaced {}
+  }
+}
+
+unique type Locked { log: io.Appender, found: List<u8>, contents: Contents? }
+
+// Another drill can have the file until it's locked, so it's identified after each lock.
+fn RecordFile.read_locked(self, take log: io.Appender, entries: [Entry]) -> Locked {
   found = log.file.read_all()
-  is_as_left = is_at_path and 0 < @end <= found.size and @expected.starts_with(found)
-  if not is_as_left { fail io.error(@path, :changed) }
+  contents = contents_to_add_to(@ledger.identify(found, entries))
+  Locked { log, found, contents }
 }
 
 // Each line takes a sync, and a signal leaves only a few seconds. More are restored as a new file.
 const most_restored_by_line = 20
 
-// Another program has changed, replaced or removed the file. `own` is what has ever been in it.
-fn RecordFile.reopen(edit self, own: [Entry]) {
-  @log = none
-
-  // Look before locking, since something else may be in use, or not be writable.
-  _ = @recognize(look_at(@path), own)
-  var log = io.open_appender(@path, wait: 0s)
-  kept = @recognize(log.file.read_all(), own)
-  if kept.end == 0 {
-    log = start(@path, own)
-  } else if own.size - kept.entries.size > most_restored_by_line {
-    // If the folder can't take a new file, the lines can still be added to this one.
-    { log = start(@path, own) } catch io.Error { reason: :denied | :full, .. } {}
+// Restores the record as a new file, unless it's better to add the missing lines to this one.
+fn RecordFile.rewrite_if_needed(self, take kept: Locked, entries: [Entry]) -> Locked {
+  own = entries[..@ledger.written]
+  if kept.contents is some(contents) and own.size - contents.entries.size <= most_restored_by_line {
+    return kept
   }
 
-  found = log.file.read_all()
-  Contents { entries, end, left_out } = @recognize(found, own)
-  log.sync()
-  if entries.size == own.size and not left_out.is_empty() { @left_out = left_out }
-  (@log, @expected, @saved, @end) = (log, found, entries.size, end)
-}
-
-fn look_at(path: Path) -> List<u8> {
-  bytes_at(path) catch e {
-    match e.reason {
-      :missing => []
-      :is_folder | :not_file => fail Replaced {}
-      else => fail e
-    }
-  }
-}
-
-// Reads `found` if it's the record of `own`, an older copy of that, or one that's cut short.
-fn RecordFile.recognize(self, found: [u8], own: [Entry]) -> Contents {
-  claim if succeeds { result.entries == own.first_items(result.entries.size) }
-
-  if record_format.is_cut_in_header(found) { return Contents { entries: [], end: 0 } }
-  contents = record_format.parse(found) else fail Replaced {}
-  count = contents.entries.size
-  if contents.entries != own.first_items(count) { fail Replaced {} }
-
-  // Another trainee's record may differ only in its unfinished end.
-  is_own_end = match own.get(count) {
-    some(next) => record_format.is_torn_line(contents.left_out, next)
-    none => count > 0
+  log = write_new_file(@path, own) catch e {
+    // If the folder can't take a new file, lines can still be added to one that has its header.
+    if e.reason is :denied | :full and kept.contents is not none { return kept }
+    fail e
   }
 
-  was_there = @expected.starts_with(found) or @left_out.starts_with(contents.left_out)
-  if not is_own_end and not was_there { fail Replaced {} }
-  contents
+  @read_locked(log, entries)
 }

@@ -329,7 +329,7 @@ test "something else is told apart even if it's in use, read-only or a folder" {
   }
 
   expect file.save(first(2)) fails Replaced {}
-  expect other.saved == 1
+  expect other.ledger.saved == 1
 }
 
 test "a ticket isn't saved if the file is written over while it's synced" {
@@ -352,5 +352,5 @@ test "a file with all of my tickets is left alone at the end, whatever follows t
   longer = record_text(first(2)).trim_end() + more
   if each(true, false) { Fs.files["r"] = copy longer.bytes } else { io.save("r", longer) }
   file.finish(first(2))
-  expect io.read_text("r") == longer and file.left_out.is_empty()
+  expect io.read_text("r") == longer and file.ledger.left_out.is_empty()
 }
