@@ -9,7 +9,8 @@ import ./practice
 import ./progress
 import ./record { Entry }
 import ./talk { Kind }
-import ./ticket { Draft }
+import ./ticket
+import ./typing { Draft }
 
 pub type Stage =
   | welcome
@@ -119,7 +120,7 @@ pub fn App.send_ticket(edit self, today: Date) {
   claim if old @stage is not :writing(_) { identical(self, old self) }
 
   // What was typed is marked against this table's orders, and those marks size the next table.
-  claim if old @stage is :writing(draft) and draft.orders() returns sent {
+  claim if old @stage is :writing(draft) and ticket.orders(draft.lines) returns sent {
     @stage is :reviewing(review)
       and review.typed == sent
       and review.mistakes == marking.mistakes(@party.talk.orders, sent)
@@ -146,7 +147,7 @@ pub fn App.send_ticket(edit self, today: Date) {
   }
 
   // A slip costs nothing, and loses nothing that was typed.
-  claim if old @stage is :writing(draft) and draft.orders() fails {
+  claim if old @stage is :writing(draft) and ticket.orders(draft.lines) fails {
     @stage is :writing(kept) and kept.lines == draft.lines and @shift == old @shift
   }
 
@@ -158,7 +159,7 @@ pub fn App.send_ticket(edit self, today: Date) {
   }
 
   :writing(draft) = edit @stage else return
-  typed = draft.orders() catch _ {
+  typed = ticket.orders(draft.lines) catch _ {
     draft.refuse()
     return
   }

@@ -6,7 +6,7 @@ import ./party { Party }
 import ./record { Entry, Heard }
 import ./record_format
 import ./talk { Remark, Request, Talk, Tweak }
-import ./ticket { Draft }
+import ./ticket
 
 pub fn january(day: Int) -> Date { Date.of(2027, 1, day) else panic("there's no such day") }
 
@@ -25,9 +25,7 @@ pub fn record_text(entries: [Entry]) -> Text {
   record_format.header + entries.map(saved => record_format.line(saved)).join("")
 }
 
-pub fn ticket_of(lines: [Str]) -> List<Order> {
-  Draft { lines: lines.map(line => copy line) }.orders()
-}
+pub fn ticket_of(lines: [Str]) -> List<Order> { ticket.orders(lines.map(line => copy line)) }
 
 pub fn orders(dish: Dish, changes: [Change] = []) -> Request { :order(dish, Set.of(changes)) }
 
@@ -109,5 +107,5 @@ pub fn expect_change_after_copy(heard: Talk) {
 pub fn expect_words_are_enough(guests: Party) {
   var pad = List.filled(guests.diners.size, Note {})
   for line in guests.lines { listen(edit pad, line.seat, line.nods_at, line.words) }
-  expect Draft { lines: pad.map(note => note.line()) }.orders() == guests.talk.orders
+  expect ticket.orders(pad.map(note => note.line())) == guests.talk.orders
 }

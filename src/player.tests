@@ -6,7 +6,7 @@ import ./app { App }
 import ./keyboard { first_table, page_down, second_table, to_ticket }
 import ./party { Party }
 import ./helpers { january, orders, talk_of }
-import ./ticket { Draft }
+import ./typing { Draft }
 import ./view
 
 // The screens on which nothing may be cut short.

@@ -23,7 +23,8 @@ fn expect_in_sight(edit trainee: Player, seat: Seat) {
   rows = trainee.press("").lines().map(row => unwrapped(row))
   draft = trainee.draft()
   words = {
-    ticket.read_seat(draft.finished_lines(seat), seat)?.in_words() else "waiting for another seat"
+    ticket.read_seat(draft.lines_to_read_back(seat), seat)?.in_words()
+      else "waiting for another seat"
   } catch slip {
     slip.message()
   }

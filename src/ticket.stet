@@ -2,44 +2,19 @@
 import ./menu { Change, Dish, Item, Order }
 import ./talk { Seat }
 
-// A ticket that's being typed, with a line for each seat.
-pub data Draft {
-  lines: List<Text>,
-  // The seat that last stopped the ticket, and its line as it was then.
-  refused: (Seat, Text)? = none,
-  // The seat that was last typed on, and the place in its line where that ended.
-  last_edit: (Seat, Size)? = none,
-  // How far its screen has scrolled.
-  top_row: Int = 0,
-}
-
-pub fn Draft.blank(seats: Size) -> Draft { Draft { lines: List.filled(seats, Text()) } }
-
-pub fn Draft.first_slip(self) -> Seat? {
-  List.filled_by(@lines.size, seat => @has_slip(seat)).find(true)
-}
-
-pub fn Draft.refuse(edit self) { @refused = @first_slip().map(seat => (seat, @lines[seat])) }
-
-// Returns the seat that stopped the ticket, while its line is as it was. A circle of dittos can
-// also be mended on another line.
-pub fn Draft.refused_seat(self) -> Seat? {
-  (seat, line) = try @refused
-  if @lines[seat] == line and @has_slip(seat) { seat } else { none }
-}
-
-pub fn Draft.orders(self) -> List<Order> {
+// A ticket has a line for each seat.
+pub fn orders(lines: [Text]) -> List<Order> {
   // Each seat gets what its line spells out to, and only a slip stops the ticket.
-  claim fails == any seat in 0..@lines.size { read_seat(@lines, seat) fails }
+  claim fails == any seat in 0..lines.size { read_seat(lines, seat) fails }
   claim if succeeds {
-    result.size == @lines.size
-      and every seat, order in result { read_seat(@lines, seat) == some(order) }
+    result.size == lines.size
+      and every seat, order in result { read_seat(lines, seat) == some(order) }
   }
 
   // A ditto stands for the very order that's sent for its seat, wherever on the ticket that is.
   claim if succeeds {
     every seat, order in result {
-      parse_line(@lines[seat], @lines.size) returns line
+      parse_line(lines[seat], lines.size) returns line
         and if line.ditto is some(source) {
           is_ditto(line, result[source], order)
         } else {
@@ -48,59 +23,17 @@ pub fn Draft.orders(self) -> List<Order> {
     }
   }
 
-  found = List.filled_by(@lines.size, seat => read_seat(@lines, seat))
+  found = List.filled_by(lines.size, seat => read_seat(lines, seat))
   found.map(order => order else panic("a ditto only waits for a seat with a slip"))
 }
 
-fn Draft.has_slip(self, seat: Seat) -> Bool {
-  _ = read_seat(@lines, seat) catch _ { return true }
+pub fn has_slip(lines: [Text], seat: Seat) -> Bool {
+  _ = read_seat(lines, seat) catch _ { return true }
   false
 }
 
-// Returns the lines to read back while the trainee is on the `current` seat.
-pub fn Draft.finished_lines(self, current: Seat?) -> List<Text> {
-  var lines = @lines
-  if current is some(seat) and @refused_seat() != seat {
-    cursor = if @last_edit is some((edited, at)) and edited == seat { at } else { lines[seat].size }
-    lines[seat] = finished_codes(@lines[seat], cursor)
-  }
-
-  lines
-}
-
-// Leaves off a last code of which only one letter has been typed so far.
-fn finished_part(line: Str) -> Str {
-  last = line.split_in(separators).last() else return line
-  if last.size == 1 { line[..line.size - 1] } else { line }
-}
-
-// Also leaves out a ditto or a "-" code that's half typed at `cursor`.
-fn finished_codes(line: Str, cursor: Size) -> Text {
-  at = line.first_bytes(cursor).bytes.count(byte => separators.has(byte))
-  word = line.split_in(separators).list()[at]
-  is_half_typed = word == "=" or (word.starts_with("-") and word.size <= 2)
-  if not is_half_typed { return finished_part(line) }
-
-  var words = finished_part(line).split_in(separators).list()
-  words[at] = ""
-
-  // The "-" codes are about to get their ditto.
-  if word == "=" and line.count("=") == 1 { words.retain(other => not other.starts_with("-")) }
-  words.join(" ")
-}
-
-// Returns the position in `after` at which the edit that made it from `before` ended.
-pub fn end_of_edit(before: Str, after: Str) -> Size {
-  var same: Size = 0
-  while same < min(before.size, after.size) and before[same] == after[same] { same += 1 }
-  same + max(after.size - before.size, 0)
-}
-
-// Returns the digit that an edit added to a line with a ditto, unless that went right after a "=".
-pub fn stray_digit(before: Str, after: Str) -> Int? {
-  if after.size != before.size + 1 or not before.contains("=") { return none }
-  at = end_of_edit(before, after) - 1
-  if after.get(at - 1) == '=' { none } else { Int(try after[at].to_digit(10)) }
+pub fn first_slip(lines: [Text]) -> Seat? {
+  List.filled_by(lines.size, seat => has_slip(lines, seat)).find(true)
 }
 
 // These are slips of the fingers and not of the memory, so the trainee gets to mend them.
@@ -180,14 +113,14 @@ proof fn higher_limit_agrees(lines: [Text], seat: Seat, limit: Size) {
 }
 
 // What one seat's line says. `own` is the dish and the changes that are written on it.
-data Line { ditto: Seat? = none, removed: Set<Change> = Set(), own: Order = Order {} }
+data TypedOrder { ditto: Seat? = none, removed: Set<Change> = Set(), own: Order = Order {} }
 
-fn Line.applied_to(self, copied: Order) -> Order {
+fn TypedOrder.applied_to(self, copied: Order) -> Order {
   kept = copied.changes.difference(@removed)
   Order { dish: @own.dish else copied.dish, changes: kept.union(@own.changes) }
 }
 
-spec fn is_ditto(line: Line, copied: Order, order: Order) -> Bool {
+spec fn is_ditto(line: TypedOrder, copied: Order, order: Order) -> Bool {
   order.dish == (if line.own.dish is none { copied.dish } else { line.own.dish })
     and every change: Change {
       order.changes.has(change)
@@ -198,9 +131,9 @@ spec fn is_ditto(line: Line, copied: Order, order: Order) -> Bool {
 
 type Code = item(Item) | ditto(Seat) | removal(Change)
 
-const separators = ascii_set(" ,")
+pub const separators = ascii_set(" ,")
 
-fn parse_line(text: Str, seats: Size) -> Line {
+fn parse_line(text: Str, seats: Size) -> TypedOrder {
   claim if succeeds and result.ditto is some(source) { source < seats }
 
   var codes = List<Code>()
@@ -228,7 +161,7 @@ fn parse_code(word: Str, seats: Size) -> Code {
   :item(menu.item_for(word) else fail Slip.unknown_code(word))
 }
 
-fn line_of(codes: [Code]) -> Line {
+fn line_of(codes: [Code]) -> TypedOrder {
   // None of this depends on where a code is in the list.
   claim fails
     == (codes.count(code => code is :item(:dish(_))) > 1
@@ -254,7 +187,7 @@ fn line_of(codes: [Code]) -> Line {
     every change: Change { result.removed.has(change) == codes.has(:removal(change)) }
   }
 
-  var line = Line {}
+  var line = TypedOrder {}
   for code in codes {
     match code {
       :item(:dish(_)) if line.own.dish is not none => fail Slip.two_dishes

@@ -28,15 +28,6 @@ test "any order reads back from its codes, however they're shuffled" (order: Ord
   expect read_line(codes.join(" ")) == order
 }
 
-expect finished_part("RA N") == "RA "
-expect finished_part("RA NP") == "RA NP"
-expect finished_part("R ") == "R "
-expect finished_part("") == ""
-
-test "a line that's being typed is only ever cut short" (line: Text) {
-  expect line.starts_with(finished_part(line))
-}
-
 expect spelled(["ra np", "=1"]) == ["RA NP", "RA NP"]
 expect spelled(["ra np", "ph =1", "=2,XE,np"]) == ["RA NP", "PH NP", "PH NP XE"]
 expect spelled(["=2 xe", "=3 ud", "np"]) == ["UD NP XE", "UD NP", "NP"]
@@ -55,17 +46,9 @@ expect spelled(["ra", "=2 ph"]) fails :circle(1)
 expect spelled(["=2", "=3", "=4", "=5", "=6", "=7", "=8", "=1 so"]) fails :circle(1)
 
 test "a ditto that only leads to a slip isn't blamed for it" {
-  draft = Draft { lines: ["=2", "=3", each("zz", "=3", "=4"), "=3"] }
-  expect draft.first_slip() == 2 and read_seat(draft.lines, 0) is none
-  expect draft.orders() fails _
-}
-
-test "a circle that's mended on another line no longer stops the ticket" {
-  var draft = Draft { lines: ["=2", "=1"] }
-  draft.refuse()
-  expect draft.refused_seat() == 0
-  draft.lines[1] = "ra"
-  expect draft.refused_seat() is none
+  lines: List<Text> = ["=2", "=3", each("zz", "=3", "=4"), "=3"]
+  expect first_slip(lines) == 2 and read_seat(lines, 0) is none
+  expect orders(lines) fails _
 }
 
 expect spelled(["ra np xe", "=1 -xe", "-NP =2 -gf"]) == ["RA NP XE", "RA NP", "RA"]
@@ -109,18 +92,18 @@ fn rewritten(take pad: List<Written>) -> List<Written> {
 }
 
 fn expect_as_rewritten(pad: [Written], seed: u32) {
-  var rng = random.new(seed), draft = Draft.blank(pad.size)
+  var rng = random.new(seed), lines = List.filled(pad.size, Text())
   for seat, line in pad {
     var codes = line.codes()
     rng.shuffle(edit codes)
-    draft.lines[seat] = codes.join(" ")
+    lines[seat] = codes.join(" ")
   }
 
   plain = rewritten(pad)
   if plain.any(line => line.ditto is not none) {
-    expect draft.orders() fails :circle(_)
+    expect orders(lines) fails :circle(_)
   } else {
-    expect draft.orders() == Draft { lines: plain.map(line => line.codes().join(" ")) }.orders()
+    expect orders(lines) == orders(plain.map(line => line.codes().join(" ")))
   }
 }
 
@@ -149,26 +132,4 @@ test "however four seats ditto each other, they're spelled out or refused as a c
   })
 
   expect_as_rewritten(pad, 1)
-}
-
-test stray_digit {
-  "=", "=1"       => none
-  "= ph", "=1 ph" => none
-  "=1", "=21"     => none
-  "=1", "=1 "     => none
-  "=1", "=1"      => none
-  "=1 2", "=12"   => none
-  "=1", "=11"     => 1
-  "=1", "=12"     => 2
-  "= ", "= 3"     => 3
-  "=", "4="       => 4
-  "=1 é", "=1 é0" => 0
-}
-
-test "a line with no = or - is read back the same, wherever it was last typed in" (
-  line: Text,
-  cursor: Size,
-) {
-  plain = line.replace("=", "").replace("-", "")
-  expect finished_codes(plain, cursor) == finished_part(plain)
 }

@@ -5,7 +5,8 @@ import extra/tui { Style }
 import ./party { Diner }
 import ./scrolling { Span }
 import ./talk { Seat }
-import ./ticket { Draft }
+import ./ticket
+import ./typing { Draft }
 import ./widgets
 
 const send_button = "send"
@@ -43,11 +44,11 @@ pub fn show(diners: [Diner], edit draft: Draft) -> Bool {
 // Returns the rows of the current seat's line and its words, or else of the button.
 fn ticket_rows(diners: [Diner], edit draft: Draft, edit is_sent: Bool, is_wide: Bool) -> Span {
   current = current_seat(diners.size)
-  finished = draft.finished_lines(current)
+  to_read = draft.lines_to_read_back(current)
   var span = Span {}, row = 1  // The panel's border has the first row.
   for seat, diner in diners {
     first = row
-    row += scrolling.measure(:fit, () => seat_row(seat, diner, edit draft, finished, is_wide))
+    row += scrolling.measure(:fit, () => seat_row(seat, diner, edit draft, to_read, is_wide))
     if seat == current { span = Span { first, end: row } }
   }
 
@@ -103,17 +104,17 @@ fn move_between_seats(lines: [Text]) -> Bool {
   is_moving
 }
 
-fn seat_row(seat: Seat, diner: Diner, edit draft: Draft, finished: [Text], is_wide: Bool) {
+fn seat_row(seat: Seat, diner: Diner, edit draft: Draft, to_read: [Text], is_wide: Bool) {
   is_current = ui.has_focus(input_name(seat))
   ui.row(gap: 1, () => {
     style = if is_current { widgets.current } else { Style {} }
     ui.label(" {seat + 1} {diner.title}", style: style, width: :fixed(9))
     seat_input(seat, edit draft, if is_wide { :fixed(18) } else { :fill })
-    if is_wide { read_back(finished, seat) }
+    if is_wide { read_back(to_read, seat) }
   })
 
-  if not is_wide and not finished[seat].is_blank() {
-    ui.row(padding: (1, 0), () => read_back(finished, seat))
+  if not is_wide and not to_read[seat].is_blank() {
+    ui.row(padding: (1, 0), () => read_back(to_read, seat))
   }
 }
 
@@ -125,11 +126,11 @@ fn seat_input(seat: Seat, edit draft: Draft, width: ui.Length) {
 
   // An input doesn't say where its cursor is. So a line with a ditto is given every digit, and one
   // that didn't land after a "=" is taken out again.
-  if ticket.stray_digit(before, draft.lines[seat]) is some(number) {
+  if typing.stray_digit(before, draft.lines[seat]) is some(number) {
     draft.lines[seat] = before
     jump_to(number, draft.lines.size)
   } else if draft.lines[seat] != before {
-    draft.last_edit = (seat, ticket.end_of_edit(before, draft.lines[seat]))
+    draft.last_edit = (seat, typing.end_of_edit(before, draft.lines[seat]))
   }
 }
 

@@ -7,6 +7,7 @@ import ./progress
 import ./record { Entry }
 import ./review_screen
 import ./talk_screen
+import ./ticket
 import ./ticket_screen
 import ./widgets
 
@@ -46,7 +47,7 @@ pub fn show(edit state: App, today: Date, save: fn([Entry]) -> Bool) {
 fn write_ticket(edit state: App, today: Date, save: fn([Entry]) -> Bool) {
   :writing(draft) = edit state.stage else return
   if ticket_screen.show(state.party.diners, edit draft) {
-    if draft.first_slip() is some(seat) { ticket_screen.focus_seat(seat) }
+    if ticket.first_slip(draft.lines) is some(seat) { ticket_screen.focus_seat(seat) }
     state.send_ticket(today)
     if edit state.stage is :reviewing(review) { review.has_save_failed = not save(state.record) }
   }
