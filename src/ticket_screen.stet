@@ -78,8 +78,11 @@ fn current_seat(seats: Size) -> Seat? {
   List.filled_by(seats, seat => ui.has_focus(input_name(seat))).find(true)
 }
 
-fn jump_to(number: Int, seats: Size) {
+// Returns true if the input is taken as a jump, even to a seat that this table doesn't have.
+fn try_jump(line: Str, input: typing.Input, seats: Size) -> Bool {
+  number = typing.jump_number(line, input) else return false
   if 1 <= number <= seats { focus_seat(number - 1) }
+  true
 }
 
 // Returns true at Up or a digit, which can lead to the seat that already has the focus.
@@ -90,15 +93,11 @@ fn move_between_seats(lines: [Text]) -> Bool {
   var is_moving = ui.is_pressed(:up, help: "back")
   if is_moving { focus_place(max(place - 1, 0), seats) }
 
-  // Only a ditto has a digit in it, so on any other line a digit is free to mean a seat.
-  has_ditto = place < seats and lines[place].contains("=")
+  line: Str = if place < seats { lines[place] } else { "" }
   ui.intercept_keys(event => {
     :key(:char(typed), :plain) = event else return false
-    number = typed.to_digit(10) else return false
-    is_moving = true
-    if has_ditto { return false }
-    jump_to(number, seats)
-    true
+    if typed is '0'..='9' { is_moving = true }
+    try_jump(line, :key(typed), seats)
   })
 
   is_moving
@@ -119,18 +118,11 @@ fn seat_row(seat: Seat, diner: Diner, edit draft: Draft, to_read: [Text], is_wid
 }
 
 fn seat_input(seat: Seat, edit draft: Draft, width: ui.Length) {
-  before = copy draft.lines[seat]
-  if ui.text_input(input_name(seat), edit draft.lines[seat], width: width) {
-    focus_place(seat + 1, draft.lines.size)
-  }
-
-  // An input doesn't say where its cursor is. So a line with a ditto is given every digit, and one
-  // that didn't land after a "=" is taken out again.
-  if typing.stray_digit(before, draft.lines[seat]) is some(number) {
-    draft.lines[seat] = before
-    jump_to(number, draft.lines.size)
-  } else if draft.lines[seat] != before {
-    draft.last_edit = (seat, typing.end_of_edit(before, draft.lines[seat]))
+  seats = draft.lines.size
+  var line = copy draft.lines[seat]
+  if ui.text_input(input_name(seat), edit line, width: width) { focus_place(seat + 1, seats) }
+  if line != draft.lines[seat] and not try_jump(draft.lines[seat], :edited(line), seats) {
+    draft.set_line(seat, line)
   }
 }
 

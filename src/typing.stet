@@ -15,6 +15,11 @@ pub data Draft {
 
 pub fn Draft.blank(seats: Size) -> Draft { Draft { lines: List.filled(seats, Text()) } }
 
+pub fn Draft.set_line(edit self, seat: Seat, take line: Text) {
+  @last_edit = (seat, end_of_edit(@lines[seat], line))
+  @lines[seat] = line
+}
+
 pub fn Draft.refuse(edit self) {
   @refused = ticket.first_slip(@lines).map(seat => (seat, @lines[seat]))
 }
@@ -62,15 +67,26 @@ fn without_half_codes(line: Str, cursor: Size) -> Text {
 }
 
 // Returns the position in `after` at which the edit that made it from `before` ended.
-pub fn end_of_edit(before: Str, after: Str) -> Size {
+fn end_of_edit(before: Str, after: Str) -> Size {
   var same: Size = 0
   while same < min(before.size, after.size) and before[same] == after[same] { same += 1 }
   same + max(after.size - before.size, 0)
 }
 
-// Returns the digit that an edit added to a line with a ditto, unless that went right after a "=".
-pub fn stray_digit(before: Str, after: Str) -> Int? {
-  if after.size != before.size + 1 or not before.contains("=") { return none }
-  at = end_of_edit(before, after) - 1
-  if after.get(at - 1) == '=' { none } else { Int(try after[at].to_digit(10)) }
+// The screen sees typing twice: as a key on its way to a line, and as the line that came of it.
+pub type Input = key(Char) | edited(Str)
+
+// A digit right after "=" belongs to the ditto, and any other jumps to a seat. Returns that seat's
+// number, and then the line has to stay as it was.
+pub fn jump_number(line: Str, input: Input) -> Int? {
+  has_ditto = line.contains("=")
+  match input {
+    :key(typed) if not has_ditto => Int(try typed.to_digit(10))
+    // On a line with a ditto it depends on the cursor, and only the edit shows where that was.
+    :edited(after) if has_ditto and after.size == line.size + 1 => {
+      at = end_of_edit(line, after) - 1
+      if after.get(at - 1) == '=' { none } else { Int(try after[at].to_digit(10)) }
+    }
+    :key(_) | :edited(_) => none
+  }
 }

@@ -26,16 +26,20 @@ test "a circle that's mended on another line no longer stops the ticket" {
   expect draft.refused_seat() is none
 }
 
-test stray_digit {
-  "=", "=1"       => none
-  "= ph", "=1 ph" => none
-  "=1", "=21"     => none
-  "=1", "=1 "     => none
-  "=1", "=1"      => none
-  "=1 2", "=12"   => none
-  "=1", "=11"     => 1
-  "=1", "=12"     => 2
-  "= ", "= 3"     => 3
-  "=", "4="       => 4
-  "=1 é", "=1 é0" => 0
+test jump_number {
+  "ra", :key('2')          => 2
+  "ra", :key('x')          => none
+  "=", :key('1')           => none
+  "ra", :edited("ra2")     => none
+  "=", :edited("=1")       => none
+  "= ph", :edited("=1 ph") => none
+  "=1", :edited("=21")     => none
+  "=1", :edited("=1 ")     => none
+  "=1", :edited("=1")      => none
+  "=1 2", :edited("=12")   => none
+  "=1", :edited("=11")     => 1
+  "=1", :edited("=12")     => 2
+  "= ", :edited("= 3")     => 3
+  "=", :edited("4=")       => 4
+  "=1 é", :edited("=1 é0") => 0
 }
