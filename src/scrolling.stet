@@ -1,20 +1,91 @@
-// A scroll that brings several rows into sight. The library's own only follows the focused control.
+// A scroll that brings several rows into sight. The library's own only follows the focused control,
+// and doesn't say how far it has scrolled, so this module keeps track.
+import bytes { Bytes, encode_to, try_decode }
 import extra/term_ui as ui
 
 // Rows of a scroll's content, from `first` up to `end`.
-pub data Span { first: Int = 0, end: Int = 0 }
+data Span { first: Int = 0, end: Int = 0 }
 
-const wheel_rows = 3
+// The part of a scroll's content to keep in sight. It's found by counting the content's rows from
+// the top, as they're drawn.
+pub type Target { rows_counted: Int = 0, span: Span = Span {}, is_asked_for: Bool = false }
+
+pub fn Target.new() -> Target { Target {} }
+
+// Counts the next part of the content, whose height is known.
+pub fn Target.count(edit self, rows: Size, is_target: Bool) {
+  if is_target {
+    @span = Span { first: @rows_counted, end: @rows_counted + rows }
+  }
+
+  @rows_counted += rows
+}
+
+// Draws the next part of the content, and counts it.
+pub fn Target.draw(edit self, is_target: Bool, children: fn()) {
+  @count(measure(:fit, children), is_target)
+}
+
+// Brings the target into sight, even if it hasn't moved.
+pub fn Target.ask_to_see(edit self) { @is_asked_for = true }
 
 // Draws `children`, and returns how many rows they have.
-pub fn measure(height: ui.Length, children: fn()) -> Size {
+fn measure(height: ui.Length, children: fn()) -> Size {
   var measured: Size = 0
   ui.row(height: height, () => {
     ui.column(width: :fill, children)
+
+    // This stretches to the height of the column beside it, and takes none of its width.
     ui.with_size(width: :fixed(0), (_, rows) => measured = rows)
   })
 
   measured
+}
+
+// A scroll that has just been drawn. `moved_by` is how far the trainee has just scrolled it down.
+pub type Window { name: Str, rows: Size, content_rows: Size, moved_by: Int }
+
+// These have to match the library's steps. If they don't, the target is still shown, but the screen
+// moves further than it had to.
+const wheel_step = 3
+fn page_step(rows: Size) -> Int { rows - 1 }
+
+pub fn scroll(name: Str, children: fn()) -> Window {
+  pages = pages_turned()
+  var content_rows: Size = 0, turns = 0
+  rows = measure(:fill, () => ui.scroll(name, takes_focus: false, () => {
+    content_rows = measure(:fit, () => {
+      children()
+      turns = wheel_turns()
+    })
+  }))
+
+  Window { name, rows, content_rows, moved_by: pages * page_step(rows) + turns * wheel_step }
+}
+
+// Scrolls to the target if it's asked for or has moved, or if it or the window has changed size. In
+// between, the trainee can scroll freely.
+pub fn Window.follow(self, target: Target) {
+  has_changed = ui.has_changed("span of {@name}", "{target.span} {@rows}")
+
+  // There are no rows until the screen has been laid out.
+  is_due = @rows > 0 and (target.is_asked_for or has_changed)
+  with_position(@name, (edit position) => {
+    position.top = max(min(position.top + @moved_by, @content_rows - @rows), 0)
+    if is_due {
+      position.top = top_showing(target.span, position.top, @rows)
+      scroll_to_row(@name, position.top)
+    }
+  })
+}
+
+// The row at the top of a window. Like the library's own, it lasts while the scroll is drawn.
+data Position { top: Int = 0 }
+
+Position is Bytes
+
+fn with_position(name: Str, update: fn(edit Position)) {
+  ui.with_state("position", name, Position {}, try_decode<Position>, encode_to<Position>, update)
 }
 
 // Returns the top row that shows `span` on a screen of so many rows.
@@ -26,30 +97,10 @@ fn top_showing(span: Span, top: Int, rows: Size) -> Int {
   min(max(top, span.end - rows), span.first)
 }
 
-// `children` returns the span that has the focus, and whether it's asked for now. It's also shown
-// whenever it moves or changes size. In between, the trainee can scroll freely.
-//
-// The library doesn't say how far it has scrolled, so `top` keeps track. If it's ever wrong, the
-// span is still shown, but the screen moves further than it had to.
-pub fn following(name: Str, edit top: Int, children: fn() -> (Span, Bool)) {
-  pages = pages_turned()
-  var span = Span {}, is_asked_for = false, content_rows = 0, turns = 0
-  rows = measure(:fill, () => ui.scroll(name, takes_focus: false, () => {
-    content_rows = measure(:fit, () => {
-      (span, is_asked_for) = children()
-      turns = wheel_turns()
-    })
-  }))
-
-  top = max(min(top + pages * (rows - 1) + turns * wheel_rows, content_rows - rows), 0)
-  has_changed = ui.has_changed("span of {name}", "{span} {rows}")
-
-  // There are no rows until the screen has been laid out.
-  if rows > 0 and (is_asked_for or has_changed) {
-    top = top_showing(span, top, rows)
-    ui.scroll_to(name, 0)
-    ui.scroll_by(name, top)
-  }
+// The library goes to an item, or by rows, but not to a row. So this counts down from the top.
+fn scroll_to_row(name: Str, row: Int) {
+  ui.scroll_to(name, 0)
+  ui.scroll_by(name, row)
 }
 
 // These two only watch, and leave the event for the scroll.

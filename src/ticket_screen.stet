@@ -3,7 +3,7 @@
 import extra/term_ui as ui
 import extra/tui { Style }
 import ./party { Diner }
-import ./scrolling { Span }
+import ./scrolling { Target }
 import ./talk { Seat }
 import ./ticket
 import ./typing { Draft }
@@ -16,91 +16,58 @@ const how_to_ditto = "Ditto: =1 is the same as seat 1. Add a dish or changes. -x
 // In a narrower panel, what's beside a line or the button gets a row of its own.
 const columns_needed = 54
 
+const border_rows = 1
+const button_rows = 1
+
 fn input_name(seat: Seat) -> Text { "seat {seat}" }
 
 // Returns true when the trainee asks to send the ticket.
 pub fn show(diners: [Diner], edit draft: Draft) -> Bool {
-  var is_sent = false, top_row = draft.top_row
+  var target = Target.new(), is_sent = false
   ui.autofocus(input_name(0))
-  is_moving = move_between_seats(draft.lines)
-  scrolling.following("ticket", edit top_row, () => {
-    before = copy draft.lines
-    var span = Span {}
-    ui.panel("Kitchen ticket", padding: (1, 0), () => ui.with_size(height: :fit, (columns, _) => {
-      span = ticket_rows(diners, edit draft, edit is_sent, columns >= columns_needed)
-    }))
-
+  move_between_seats(draft.lines, edit target)
+  window = scrolling.scroll("ticket", () => {
+    is_sent = ticket_panel(diners, edit draft, edit target)
     widgets.menu_card()
-    (span, is_moving or draft.lines != before)
   })
 
-  draft.top_row = top_row
+  window.follow(target)
 
   // A space between codes would press the button, and the n of "np" would then skip the review.
   ui.intercept_keys(event => event is :key(:char(' '), _) and ui.has_focus(send_button))
   is_sent
 }
 
-// Returns the rows of the current seat's line and its words, or else of the button.
-fn ticket_rows(diners: [Diner], edit draft: Draft, edit is_sent: Bool, is_wide: Bool) -> Span {
+// The target is the current seat's line with its words, or else the button.
+fn ticket_panel(diners: [Diner], edit draft: Draft, edit target: Target) -> Bool {
+  var is_sent = false
+  target.count(border_rows, is_target: false)
+  ui.panel("Kitchen ticket", padding: (1, 0), () => ui.with_size(height: :fit, (columns, _) => {
+    is_wide = columns >= columns_needed
+    seat_rows(diners, edit draft, edit target, is_wide)
+    target.draw(is_target: false, () => typing_help(draft, is_wide))
+    is_sent = send_row(draft, is_wide)
+    target.count(button_rows, is_target: ui.has_focus(send_button))
+
+    // Any higher, this would push "Not sent" off a small screen.
+    ui.text(how_to_ditto, style: widgets.muted)
+  }))
+
+  is_sent
+}
+
+fn seat_rows(diners: [Diner], edit draft: Draft, edit target: Target, is_wide: Bool) {
   current = current_seat(diners.size)
   to_read = draft.lines_to_read_back(current)
-  var span = Span {}, row = 1  // The panel's border has the first row.
+  before = copy draft.lines
   for seat, diner in diners {
-    first = row
-    row += scrolling.measure(:fit, () => seat_row(seat, diner, edit draft, to_read, is_wide))
-    if seat == current { span = Span { first, end: row } }
+    target.draw(
+      is_target: seat == current,
+      () => seat_row(seat, diner, edit draft, to_read, is_wide),
+    )
   }
 
-  row += scrolling.measure(:fit, () => {
-    ui.text(how_to_type, style: widgets.muted)
-    if not is_wide { advice(draft) }
-  })
-
-  ui.row(gap: 2, () => {
-    is_sent = ui.button(send_button, "Send to the kitchen")
-    if is_wide { advice(draft) }
-  })
-
-  // Any higher, this would push "Not sent" off a small screen.
-  ui.text(how_to_ditto, style: widgets.muted)
-  if ui.has_focus(send_button) { Span { first: row, end: row + 1 } } else { span }
-}
-
-// The place after the last seat is the button.
-fn focus_place(place: Size, seats: Size) {
-  ui.focus(if place < seats { input_name(place) } else { "{send_button}" })
-}
-
-pub fn focus_seat(seat: Seat) { ui.focus(input_name(seat)) }
-
-fn current_seat(seats: Size) -> Seat? {
-  List.filled_by(seats, seat => ui.has_focus(input_name(seat))).find(true)
-}
-
-// Returns true if the input is taken as a jump, even to a seat that this table doesn't have.
-fn try_jump(line: Str, input: typing.Input, seats: Size) -> Bool {
-  number = typing.jump_number(line, input) else return false
-  if 1 <= number <= seats { focus_seat(number - 1) }
-  true
-}
-
-// Returns true at Up or a digit, which can lead to the seat that already has the focus.
-fn move_between_seats(lines: [Text]) -> Bool {
-  seats = lines.size
-  place = current_seat(seats) else seats
-  if ui.is_pressed(:down, help: "next seat") { focus_place(min(place + 1, seats), seats) }
-  var is_moving = ui.is_pressed(:up, help: "back")
-  if is_moving { focus_place(max(place - 1, 0), seats) }
-
-  line: Str = if place < seats { lines[place] } else { "" }
-  ui.intercept_keys(event => {
-    :key(:char(typed), :plain) = event else return false
-    if typed is '0'..='9' { is_moving = true }
-    try_jump(line, :key(typed), seats)
-  })
-
-  is_moving
+  if draft.lines != before { target.ask_to_see() }
 }
 
 fn seat_row(seat: Seat, diner: Diner, edit draft: Draft, to_read: [Text], is_wide: Bool) {
@@ -135,10 +102,64 @@ fn read_back(lines: [Text], seat: Seat) {
   ui.text(words, style: widgets.muted, width: :fill)
 }
 
+fn typing_help(draft: Draft, is_wide: Bool) {
+  ui.text(how_to_type, style: widgets.muted)
+  if not is_wide { advice(draft) }
+}
+
+// Returns true when its button is pressed.
+fn send_row(draft: Draft, is_wide: Bool) -> Bool {
+  var is_pressed = false
+  ui.row(gap: 2, () => {
+    is_pressed = ui.button(send_button, "Send to the kitchen")
+    if is_wide { advice(draft) }
+  })
+
+  is_pressed
+}
+
 fn advice(draft: Draft) {
   if draft.refused_seat() is some(seat) {
     ui.text("Not sent. Check seat {seat + 1}.", style: widgets.wrong, width: :fill)
   } else {
     ui.text("Leave a canceled seat blank.", style: widgets.muted, width: :fill)
   }
+}
+
+// The place after the last seat is the button.
+fn focus_place(place: Size, seats: Size) {
+  ui.focus(if place < seats { input_name(place) } else { "{send_button}" })
+}
+
+pub fn focus_seat(seat: Seat) { ui.focus(input_name(seat)) }
+
+fn current_seat(seats: Size) -> Seat? {
+  List.filled_by(seats, seat => ui.has_focus(input_name(seat))).find(true)
+}
+
+// Returns true if the input is taken as a jump, even to a seat that this table doesn't have.
+fn try_jump(line: Str, input: typing.Input, seats: Size) -> Bool {
+  number = typing.jump_number(line, input) else return false
+  if 1 <= number <= seats { focus_seat(number - 1) }
+  true
+}
+
+// The scroll follows the focus to another place by itself. But Up on the first seat, or a digit,
+// can leave it on a seat that's been paged out of sight, so they ask to see it. Down never stays on
+// one.
+fn move_between_seats(lines: [Text], edit target: Target) {
+  seats = lines.size
+  place = current_seat(seats) else seats
+  if ui.is_pressed(:down, help: "next seat") { focus_place(min(place + 1, seats), seats) }
+  if ui.is_pressed(:up, help: "back") {
+    focus_place(max(place - 1, 0), seats)
+    target.ask_to_see()
+  }
+
+  line: Str = if place < seats { lines[place] } else { "" }
+  ui.intercept_keys(event => {
+    :key(:char(typed), :plain) = event else return false
+    if typed is '0'..='9' { target.ask_to_see() }
+    try_jump(line, :key(typed), seats)
+  })
 }

@@ -9,8 +9,6 @@ pub data Draft {
   refused: (Seat, Text)? = none,
   // The seat that was last typed on, and the place in its line where that ended.
   last_edit: (Seat, Size)? = none,
-  // How far its screen has scrolled.
-  top_row: Int = 0,
 }
 
 pub fn Draft.blank(seats: Size) -> Draft { Draft { lines: List.filled(seats, Text()) } }
