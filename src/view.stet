@@ -21,59 +21,11 @@ const columns_for_every_key = 34
 pub fn show(edit state: App, today: Date, save: fn([Entry]) -> Bool) {
   title_bar(state)
   match state.stage {
-    :welcome => {
-      welcome()
-      if ui.is_pressed(:char(' '), help: "go to the table") { state.hear_next() }
-    }
-    :listening(at) => {
-      talk_screen.show(state.party, at)
-      is_last = at + 1 == state.party.lines.size
-      if ui.is_pressed(:char(' '), help: if is_last { "write the ticket" } else { "next remark" }) {
-        state.hear_next()
-      }
-    }
+    :welcome => welcome(edit state)
+    :listening(at) => hear_remark(edit state, at)
     :writing(_) => write_ticket(edit state, today, save)
     :reviewing(_) => review_ticket(edit state)
   }
-
-  ui.with_size(height: :fit, (columns, _) => {
-    offers_practice = state.stage is :reviewing(_) and progress.weak_spot(state.record) is not none
-    is_crowded = offers_practice and columns < columns_for_every_key
-    if ui.is_pressed(:escape, help: if is_crowded { "" } else { "quit" }) { ui.quit() }
-    ui.key_help()
-  })
-}
-
-fn write_ticket(edit state: App, today: Date, save: fn([Entry]) -> Bool) {
-  :writing(draft) = edit state.stage else return
-  if ticket_screen.show(state.party.diners, edit draft) {
-    if ticket.first_slip(draft.lines) is some(seat) { ticket_screen.focus_seat(seat) }
-    state.send_ticket(today)
-    if edit state.stage is :reviewing(review) { review.has_save_failed = not save(state.record) }
-  }
-}
-
-fn review_ticket(edit state: App) {
-  // This comes first in the list of keys, so that a narrow screen doesn't split its name.
-  if progress.weak_spot(state.record) is some(kind)
-      and (ui.is_pressed(:char('p'), help: "practice {kind.plural}") or ui.is_pressed(:char('P'))) {
-    state.practice_table()
-  }
-
-  :reviewing(review) = edit state.stage else return
-  review_screen.show(state.party, state.record, edit review)
-
-  // This is neither Enter nor Space, so that one press too many can't skip the review.
-  if ui.is_pressed(:char('n'), help: "next table") or ui.is_pressed(:char('N')) {
-    state.next_table()
-  }
-}
-
-fn title_bar(state: App) {
-  ui.row(gap: 2, padding: (1, 0), style: Style { reverse: true }, () => {
-    ui.label("Remember the Table's Order", style: widgets.strong, width: :fill)
-    ui.label("Table {state.table_number} · {state.party.diners.size} seats")
-  })
 }
 
 const instructions = """
@@ -84,9 +36,70 @@ const instructions = """
   Above all, don't miss a dietary request.
   """
 
-fn welcome() {
+fn welcome(edit state: App) {
   ui.scroll("welcome", () => {
     ui.column(padding: (2, 1), () => ui.text(instructions))
     widgets.menu_card()
+  })
+
+  if ui.is_pressed(:char(' '), help: "go to the table") { state.hear_next() }
+  key_bar()
+}
+
+fn hear_remark(edit state: App, at: Size) {
+  talk_screen.show(state.party, at)
+  is_last = at + 1 == state.party.lines.size
+  if ui.is_pressed(:char(' '), help: if is_last { "write the ticket" } else { "next remark" }) {
+    state.hear_next()
+  }
+
+  key_bar()
+}
+
+fn write_ticket(edit state: App, today: Date, save: fn([Entry]) -> Bool) {
+  :writing(draft) = edit state.stage else return
+  if ticket_screen.show(state.party.diners, edit draft) {
+    if ticket.first_slip(draft.lines) is some(seat) { ticket_screen.focus_seat(seat) }
+    state.send_ticket(today)
+    if edit state.stage is :reviewing(review) { review.has_save_failed = not save(state.record) }
+  }
+
+  key_bar()
+}
+
+fn review_ticket(edit state: App) {
+  // This comes first in the list of keys, so that a narrow screen doesn't split its name.
+  to_practice = progress.weak_spot(state.record)
+  if to_practice is some(kind) and is_letter_pressed('p', 'P', "practice {kind.plural}") {
+    state.practice_table()
+  }
+
+  if edit state.stage is :reviewing(review) {
+    review_screen.show(state.party, state.record, edit review)
+
+    // This is neither Enter nor Space, so that one press too many can't skip the review.
+    if is_letter_pressed('n', 'N', "next table") { state.next_table() }
+  }
+
+  key_bar(columns_for_escape: if to_practice is none { 0 } else { columns_for_every_key })
+}
+
+fn is_letter_pressed(small: Char, capital: Char, help: Str) -> Bool {
+  ui.is_pressed(:char(small), help: help) or ui.is_pressed(:char(capital))
+}
+
+// Every screen ends with its list of keys. Esc quits even where there's no room to list it.
+fn key_bar(columns_for_escape: Size = 0) {
+  ui.with_size(height: :fit, (columns, _) => {
+    is_listed = columns >= columns_for_escape
+    if ui.is_pressed(:escape, help: if is_listed { "quit" } else { "" }) { ui.quit() }
+    ui.key_help()
+  })
+}
+
+fn title_bar(state: App) {
+  ui.row(gap: 2, padding: (1, 0), style: Style { reverse: true }, () => {
+    ui.label("Remember the Table's Order", style: widgets.strong, width: :fill)
+    ui.label("Table {state.table_number} · {state.party.diners.size} seats")
   })
 }
