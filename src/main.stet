@@ -28,48 +28,55 @@ Options is cli.Cli
 // How long the program has to finish after a signal such as SIGTERM.
 const time_to_stop = 5s
 
+type Outcome = ended(ui.Ending) | no_terminal(reason: LogLine)
+
 // Takes over the terminal, runs the view until it ends, and then puts the terminal back.
-fn run_on_screen(edit state: App, edit file: RecordFile?) -> ui.Ending {
+fn run_on_screen(edit state: App, edit opened: OpenRecord?) -> Outcome {
   // As in other programs, a zone that the machine doesn't have means UTC.
   here = zone.local(system.time_zone()) catch _ { Zone.new_utc() }
   (ending, received) = terminal.full_screen(time_to_stop, screen => with ScreenIo = screen.io() {
     // Undoing an event that panicked wouldn't undo its save, and the ticket could be sent again.
     ui.run_without_undo((edit provider) => with ui.View = edit provider {
-      view.show(edit state, here.to_local(Clock.now()).date, entries => {
-        save(edit file, entries) catch _ { return false }
-        true
-      })
+      view.show(edit state, here.to_local(Clock.now()).date, entries => save(edit opened, entries))
     })
-  })
+  }) catch e {
+    return :no_terminal("{e}")
+  }
 
   // If a signal stopped the program, it exits by that signal once main has returned.
   if received is some(signal) { Signals.exit_with_signal(signal) }
-  ending
+  :ended(ending)
 }
 
-fn save(edit file: RecordFile?, entries: [Entry]) {
-  if edit file is some(opened) { opened.save(entries) }
+// The file that --record opened, with its name as the trainee gave it, for messages.
+unique type OpenRecord { name: cli.File, file: RecordFile }
+
+// Returns false if the save fails. Without --record, there's nothing to fail.
+fn save(edit opened: OpenRecord?, entries: [Entry]) -> Bool {
+  if edit opened is some(kept) {
+    kept.file.save(entries) catch _ { return false }
+  }
+
+  true
 }
 
 // This is the last chance for any ticket that wasn't saved, or that the file has lost since.
-fn finish(edit file: RecordFile?, options: Options, entries: [Entry]) {
-  edit opened = file else return
-  named = options.record else panic("only --record opens a file")
-  opened.finish(entries) catch e {
+fn OpenRecord.finish(edit self, entries: [Entry]) {
+  @file.finish(entries) catch e {
     reason: LogLine = match e {
-      Replaced(_) => "something else has taken the place of {named}"
+      Replaced(_) => "something else has taken the place of {@name}"
       io.Error(failure) => "{failure}"
     }
 
     Log.line("table-order: not every ticket was saved: {reason}")
   }
 
-  warn_of_end(named, opened.ledger.left_out)
+  warn_of_end(@name, @file.ledger.left_out)
 }
 
-fn warn_of_end(named: cli.File, left_out: [u8]) {
+fn warn_of_end(name: cli.File, left_out: [u8]) {
   if not left_out.is_empty() {
-    Log.line("table-order: an unfinished end of {named} was left out")
+    Log.line("table-order: an unfinished end of {name} was left out")
   }
 }
 
@@ -80,45 +87,48 @@ fn print_summary(shift: Shift) {
   Console.print(shift.score.summary())
 }
 
-fn drill(options: Options, take file: RecordFile?, take earlier: List<Entry>) -> u8 {
+fn drill(options: Options, take opened: OpenRecord?, take earlier: List<Entry>) -> u8 {
   seed = options.seed else u64(Random.below(Int.max_value()))
   var state = App.new(options.seats, seed, earlier)
-  ending = run_on_screen(edit state, edit file) catch e {
-    finish(edit file, options, state.record)
-    return io.report(1, "table-order: can't use the terminal: {e}")
-  }
-
-  finish(edit file, options, state.record)
-  print_summary(state.shift)
-  match ending {
-    :quit => 0
-    :interrupted => 130  // as a shell reports Ctrl-C
+  outcome = run_on_screen(edit state, edit opened)
+  if edit opened is some(kept) { kept.finish(state.record) }
+  match outcome {
+    :no_terminal(reason) => io.report(1, "table-order: can't use the terminal: {reason}")
+    :ended(ending) => {
+      print_summary(state.shift)
+      exit_code(ending)
+    }
   }
 }
 
-fn report(named: cli.File) -> u8 {
+table exit_code(ending: ui.Ending) -> u8 {
+  :quit        => 0
+  :interrupted => 130  // as a shell reports Ctrl-C
+}
+
+fn report(name: cli.File) -> u8 {
   claim never uses files except [files.read]
 
-  contents = record_file.read(named.path())
+  contents = record_file.read(name.path())
   for line in progress.lines(contents.entries) { Console.print(line) }
-  warn_of_end(named, contents.left_out)
+  warn_of_end(name, contents.left_out)
   0
 }
 
-fn run_with_record(options: Options, named: cli.File) -> u8 {
-  if options.report { return report(named) }
-  (file, earlier) = record_file.open(named.path())
-  drill(options, file, earlier)
+fn run_with_record(options: Options, name: cli.File) -> u8 {
+  if options.report { return report(name) }
+  (file, earlier) = record_file.open(name.path())
+  drill(options, OpenRecord { name, file }, earlier)
 }
 
 pub fn main() -> u8 {
   options = cli.read<Options>("table-order") catch e { return cli.report(e) }
-  named = options.record else return drill(options, none, [])
-  run_with_record(options, named) catch e {
+  name = options.record else return drill(options, none, [])
+  run_with_record(options, name) catch e {
     match e {
-      NotARecord(_) => io.report(1, "table-order: {named} isn't a trainee's record")
+      NotARecord(_) => io.report(1, "table-order: {name} isn't a trainee's record")
       io.Error(failure) if failure.reason is :busy =>
-        io.report(1, "table-order: {named} is in use by another drill")
+        io.report(1, "table-order: {name} is in use by another drill")
       io.Error(failure) => io.report(1, "table-order: can't use the record: {failure}")
     }
   }
