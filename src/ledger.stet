@@ -20,15 +20,20 @@ pub type Ledger {
 
 pub fn Ledger.new() -> Ledger { Ledger {} }
 
-// Starts over from the bytes in the file, which have been parsed as `contents`.
-pub fn Ledger.adopt(edit self, take found: List<u8>, contents: Contents) {
-  @tail = found.split_off(contents.end)
+// What a file holds: the safe entries that weren't parsed again, if any, and the rest.
+pub data Reading { skipped: Size = 0, rest: Contents }
+
+pub fn Reading.count(self) -> Size { @skipped + @rest.entries.size }
+
+// Starts over from the bytes that have been read from the file.
+pub fn Ledger.adopt(edit self, take found: List<u8>, reading: Reading) {
+  @tail = found.split_off(reading.rest.end)
   @safe = found
-  @saved = contents.entries.size
+  @saved = reading.count()
   @written = max(@written, @saved)
 
   // A torn line in the place of a missing entry is no loss, since that entry will be written again.
-  if @saved == @written and not contents.left_out.is_empty() { @left_out = contents.left_out }
+  if @saved == @written and not @tail.is_empty() { @left_out = @tail }
 }
 
 pub fn Ledger.write_entry(edit self, edit log: io.Appender, entry: Entry) {
@@ -55,13 +60,15 @@ fn Ledger.write_synced(edit self, edit log: io.Appender, text: Str) {
 // Returns whether these are the very bytes that the drill left. If not, `identify` says what they
 // are. A file that was emptied just as it was opened has no safe bytes, and never passes.
 pub fn Ledger.is_as_left(self, found: [u8]) -> Bool {
-  not @safe.is_empty() and found.strip_prefix(@safe) is some(rest) and @tail.starts_with(rest)
+  0 < @safe.size <= found.size
+    and @tail.starts_with(found[@safe.size..])
+    and found.starts_with(@safe)
 }
 
 // What's in the record's place.
 pub type Identity =
   // The record, an older copy of it, or one that's cut short.
-  | mine(Contents)
+  | mine(Reading)
   // The record was removed, emptied or cut inside its header, so there's nothing to add lines to.
   | mine_without_header
   // Every entry is there, and another program has put more after them.
@@ -71,45 +78,51 @@ pub type Identity =
 // This alone decides whether a file is the record of `entries`, which may not all be saved yet.
 pub fn Ledger.identify(self, found: [u8], entries: [Entry]) -> Identity {
   require @written <= entries.size
-  claim if result is :mine(contents) {
-    contents.entries == entries[..@written].first_items(contents.entries.size)
+  claim if result is :mine(Reading { skipped, rest }) {
+    rest.entries == entries[skipped..@written].first_items(rest.entries.size)
+  }
+
+  // Only the very bytes that are known to be safe go unchecked.
+  claim if result is :mine(Reading { skipped, .. }) and skipped > 0 {
+    skipped == @saved and found.starts_with(@safe)
   }
 
   if record_format.is_cut_in_header(found) { return :mine_without_header }
-  own = entries[..@written]
-  if @parse(found, own) is some(contents) {
-    if contents.entries == own.first_items(contents.entries.size)
-        and @accepts_end(found, contents, own) {
-      return :mine(contents)
+  has_safe = found.starts_with(@safe)
+  if @parse(found, has_safe) is some(reading) {
+    (parsed, own) = (reading.rest.entries[..], entries[reading.skipped..@written])
+    if parsed == own.first_items(parsed.size) and @accepts_end(found, reading, entries) {
+      return :mine(reading)
     }
 
-    if own.size == entries.size and contents.entries.first_items(own.size) == own {
-      return :mine_and_more
-    }
+    if @written == entries.size and parsed.first_items(own.size) == own { return :mine_and_more }
   }
 
   // What was added needn't be entries.
-  if @saved == entries.size and found.starts_with(@safe) { :mine_and_more } else { :something_else }
+  if @saved == entries.size and has_safe { :mine_and_more } else { :something_else }
 }
 
 // A long record is slow to parse, so this skips the safe lines if they're all there.
-fn Ledger.parse(self, found: [u8], own: [Entry]) -> Contents? {
-  if @safe.ends_with(newline) and found.starts_with(@safe) {
-    record_format.parse_from(found, @safe.size, own[..@saved])
+fn Ledger.parse(self, found: [u8], has_safe: Bool) -> Reading? {
+  if @safe.ends_with(newline) and has_safe {
+    Reading { skipped: @saved, rest: try record_format.parse_from(found, @safe.size) }
   } else {
-    record_format.parse(found)
+    Reading { rest: try record_format.parse(found) }
   }
 }
 
 // Another trainee's record may differ from this one only in its unfinished end.
-fn Ledger.accepts_end(self, found: [u8], contents: Contents, own: [Entry]) -> Bool {
-  was_there =
-    @left_out.starts_with(contents.left_out) or @safe.starts_with(found) or @is_as_left(found)
-  if contents.left_out.is_empty() or was_there { return true }
-  match own.get(contents.entries.size) {
-    some(missing) => record_format.is_torn_line(contents.left_out, missing)
+fn Ledger.accepts_end(self, found: [u8], reading: Reading, entries: [Entry]) -> Bool {
+  end = reading.rest.left_out
+  if end.is_empty() { return true }
+
+  was_there = @left_out.starts_with(end) or @safe.starts_with(found) or @is_as_left(found)
+  if was_there { return true }
+
+  match entries[..@written].get(reading.count()) {
+    some(missing) => record_format.is_torn_line(end, missing)
     // It's in no entry's place, so the entries before it show whose file this is. If there are
     // none, it could be another trainee's first.
-    none => not own.is_empty()
+    none => reading.count() > 0
   }
 }

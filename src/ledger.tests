@@ -8,7 +8,8 @@ fn identity(found: Str, saved: Size, sent: Size) -> Identity {
   entries = List.filled_by(sent, at => entry(at + 1))
   opened = record_text(entries[..saved])
   var known = Ledger.new()
-  known.adopt(opened.bytes, record_format.parse(opened) else panic("it isn't a record"))
+  rest = record_format.parse(opened) else panic("it isn't a record")
+  known.adopt(opened.bytes, Reading { rest })
   known.identify(found, entries)
 }
 
@@ -20,13 +21,16 @@ test "my record is mine wherever it's cut" {
   if cut.size < record_format.header.size {
     expect found is :mine_without_header
   } else {
-    expect found is :mine(contents) and record_format.parse(cut) == contents
+    whole = record_format.parse(cut) else panic("it isn't a record")
+    :mine(reading) = found else panic("it isn't mine")
+    expect reading.count() == whole.entries.size
+    expect reading.rest == Contents { ..whole, entries: whole.entries[reading.skipped..] }
   }
 }
 
 test "an unfinished end after all of my tickets is mine, unless I have none" {
-  expect identity(two_days + "hello", 2, 3)
-    == :mine(Contents { entries: days([1, 2]), end: two_days.size, left_out: "hello".bytes })
+  rest = Contents { entries: [], end: two_days.size, left_out: "hello".bytes }
+  expect identity(two_days + "hello", 2, 3) == :mine(Reading { skipped: 2, rest })
   expect identity(record_format.header + "hello", 0, 1) is :something_else
 }
 

@@ -1,7 +1,7 @@
 // The file that keeps a record from run to run: locking it, saving to it and restoring it.
 import file_details
 import io
-import ./ledger { Identity, Ledger }
+import ./ledger { Identity, Ledger, Reading }
 import ./record { Entry }
 import ./record_format { Contents }
 
@@ -38,17 +38,17 @@ pub fn open(path: Path) -> (RecordFile, List<Entry>) {
   var log = lock(path)
   if log.size == 0 { log = write_new_file(path, []) }
   found = log.file.read_all()
-  contents = contents_of(found)
+  reading = Reading { rest: contents_of(found) }
 
   var file = RecordFile { path, log: none, ledger: Ledger.new() }
-  file.hold(log, found, contents)
-  (file, take contents.entries)
+  file.hold(log, found, reading)
+  (file, take reading.rest.entries)
 }
 
-fn RecordFile.hold(edit self, take log: io.Appender, take found: List<u8>, contents: Contents) {
+fn RecordFile.hold(edit self, take log: io.Appender, take found: List<u8>, reading: Reading) {
   // A run that was killed, or another program, may have left bytes that aren't on the disk yet.
   log.sync()
-  @ledger.adopt(found, contents)
+  @ledger.adopt(found, reading)
   @log = log
 }
 
@@ -73,7 +73,7 @@ pub fn RecordFile.finish(edit self, entries: [Entry]) {
 
 fn RecordFile.has_every_entry(self, entries: [Entry]) -> Bool {
   match @identify_unlocked(entries) {
-    :mine(contents) => contents.entries.size == entries.size
+    :mine(reading) => reading.count() == entries.size
     :mine_and_more => true
     :mine_without_header | :something_else => false
   }
@@ -119,30 +119,30 @@ fn RecordFile.reopen(edit self, entries: [Entry]) {
   @log = none
 
   // Look before locking, since something else may be in use, or not be writable.
-  _ = contents_to_add_to(@identify_unlocked(entries))
+  _ = reading_if_mine(@identify_unlocked(entries))
   kept = @read_locked(lock(@path), entries)
-  Locked { log, found, contents } = take @rewrite_if_needed(kept, entries)
+  Locked { log, found, reading } = take @rewrite_if_needed(kept, entries)
 
   // Even a new file has no header if another program has just cut it.
-  @hold(log, found, contents else fail io.error(@path, :changed))
+  @hold(log, found, reading else fail io.error(@path, :changed))
 }
 
 // Returns none if there's no header to add lines to, and fails if the file has to be left alone.
-fn contents_to_add_to(take identity: Identity) -> Contents? {
+fn reading_if_mine(take identity: Identity) -> Reading? {
   match take identity {
-    :mine(contents) => contents
+    :mine(reading) => reading
     :mine_without_header => none
     :mine_and_more | :something_else => fail Replaced {}
   }
 }
 
-unique type Locked { log: io.Appender, found: List<u8>, contents: Contents? }
+unique type Locked { log: io.Appender, found: List<u8>, reading: Reading? }
 
 // Another drill can have the file until it's locked, so it's identified after each lock.
 fn RecordFile.read_locked(self, take log: io.Appender, entries: [Entry]) -> Locked {
   found = log.file.read_all()
-  contents = contents_to_add_to(@ledger.identify(found, entries))
-  Locked { log, found, contents }
+  reading = reading_if_mine(@ledger.identify(found, entries))
+  Locked { log, found, reading }
 }
 
 // Each line takes a sync, and a signal leaves only a few seconds. More are restored as a new file.
@@ -151,13 +151,13 @@ const most_restored_by_line = 20
 // Restores the record as a new file, unless it's better to add the missing lines to this one.
 fn RecordFile.rewrite_if_needed(self, take kept: Locked, entries: [Entry]) -> Locked {
   own = entries[..@ledger.written]
-  if kept.contents is some(contents) and own.size - contents.entries.size <= most_restored_by_line {
+  if kept.reading is some(reading) and own.size - reading.count() <= most_restored_by_line {
     return kept
   }
 
   log = write_new_file(@path, own) catch e {
     // If the folder can't take a new file, lines can still be added to one that has its header.
-    if e.reason is :denied | :full and kept.contents is not none { return kept }
+    if e.reason is :denied | :full and kept.reading is not none { return kept }
     fail e
   }
 

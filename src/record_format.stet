@@ -45,16 +45,16 @@ pub fn parse(saved: [u8]) -> Contents? {
   }
 
   if saved.is_empty() { return Contents { entries: [], end: 0 } }
-  if saved.starts_with(header) { parse_from(saved, header.size, []) } else { none }
+  if saved.starts_with(header) { parse_from(saved, header.size) } else { none }
 }
 
-// Parses the rest of a record, from the start of a line. `entries` are the ones before that.
-pub fn parse_from(saved: [u8], start: Size, take entries: List<Entry>) -> Contents? {
+// Parses the rest of a record, from the start of a line. The entries before that aren't listed.
+pub fn parse_from(saved: [u8], start: Size) -> Contents? {
   claim if result is some(contents) {
     contents.end + contents.left_out.size == saved.size and contents.left_out.size <= 617
   }
 
-  var rest = saved[start..]
+  var rest = saved[start..], entries = List<Entry>()
   while rest.cut('\n') is (text, some(later)) {
     // A kill leaves a line without its end. A power cut can also leave zeros in it.
     if later.is_empty() and text.has(0) { break }
