@@ -1,6 +1,6 @@
 // A scroll that brings several rows into sight. The library's own only follows the focused control,
 // and doesn't say how far it has scrolled, so this module keeps track.
-import bytes { Bytes, encode_to, try_decode }
+import bytes { encode_to, try_decode }
 import extra/term_ui as ui
 
 // Rows of a scroll's content, from `first` up to `end`.
@@ -70,22 +70,18 @@ pub fn Window.follow(self, target: Target) {
 
   // There are no rows until the screen has been laid out.
   is_due = @rows > 0 and (target.is_asked_for or has_changed)
-  with_position(@name, (edit position) => {
-    position.top = max(min(position.top + @moved_by, @content_rows - @rows), 0)
+  with_top_row(@name, (edit top) => {
+    top = max(min(top + @moved_by, @content_rows - @rows), 0)
     if is_due {
-      position.top = top_showing(target.span, position.top, @rows)
-      scroll_to_row(@name, position.top)
+      top = top_showing(target.span, top, @rows)
+      scroll_to_row(@name, top)
     }
   })
 }
 
-// The row at the top of a window. Like the library's own, it lasts while the scroll is drawn.
-data Position { top: Int = 0 }
-
-Position is Bytes
-
-fn with_position(name: Str, update: fn(edit Position)) {
-  ui.with_state("position", name, Position {}, try_decode<Position>, encode_to<Position>, update)
+// Keeps the row at the top of a window. Like the library's own, it lasts while the scroll is drawn.
+fn with_top_row(name: Str, update: fn(edit Int)) {
+  ui.with_state("top row", name, Int(0), try_decode<Int>, encode_to<Int>, update)
 }
 
 // Returns the top row that shows `span` on a screen of so many rows.
