@@ -7,6 +7,7 @@ import server/scenarios {
 import ./helpers
 import ./keyboard { blank_table, ctrl_c, escape, first_table, right, second_table, to_ticket }
 import ./main
+import ./player { unwrapped }
 import ./record_format
 
 with scenarios
@@ -153,6 +154,35 @@ fn with_zeros(saved: Str, from: Size, to: Size) -> Text {
 type Damage = zeros | letters | hole
 
 // ---- Everyday use, and the report ----
+
+test "the example in README.md runs as shown" {
+  scenarios.run(main.main, autostart: false, () => {
+    run = start_drill("--seed 3", 3)
+    said = [
+      "“The chow mein, without peanuts and with extra egg, please. I'm allergic.”",
+      "“Ooh, I'll have the same as hers, but with extra noodles.”",
+      "“Oh, and make mine without garlic.”",
+      "“Could I get the soba, vegetarian? I don't eat meat.”",
+      "“Is it too late to have the pho instead? Keep the rest as it is.”",
+    ]
+
+    for at, words in said {
+      press(run, " ", "Remark {at + 1} of 5")
+      expect unwrapped(screen(run)).contains(words)
+    }
+
+    press(run, " cm np xe ng\rso vg\rph xe xn\r\r", "Mistake 1 of 1")
+    for shown in [
+      "You missed a dietary request. Dishes 3/3 · Changes 6/7 · The next table shrinks to 2 seats.",
+      "DIETARY Farid (seat 3) wanted NP no peanuts, and you left it off",
+      "Remark 1: Mei (seat 1) {said[0]} Remark 2: Farid (seat 3), nodding at Mei (seat 1) {said[1]}",
+    ] {
+      expect unwrapped(screen(run)).contains(shown)
+    }
+
+    quit(run)
+  })
+}
 
 test "without --record, Progress has this run's tickets, and no file is written" {
   scenarios.run(main.main, autostart: false, () => {
