@@ -287,7 +287,7 @@ test "whatever is put in its place, tickets are saved to my own record, and to n
 test "another record that takes the file's place is left alone" {
   var file = opened_with(1)
   io.rename("r", "aside")
-  other = record_format.header + record_format.line(first(5)[4])
+  other = record_text([helpers.entry(5)])
   io.save("r", other)
   expect file.save(first(2)) fails Replaced {}
   expect io.read_text("r") == other
