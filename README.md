@@ -76,11 +76,11 @@ The report and the review's Progress page show your missed dietary requests and 
 
 - A remark changes only the speaker's order, in just the way that it asks, and a copy is the other order as it stood. A table's orders are what its remarks add up to.
 - Everyone orders, and nobody copies a diner who hasn't. A diner who has asked for a dietary change never has a dish without it. Each remark has the right speaker, who nods at just the diner who's copied.
-- The order of a seat's codes makes no difference. A ditto means what this page says, and the marks, the next size and the record are as if you had spelled it out.
+- The order of a seat's codes makes no difference. A seat with a ditto gets the order of the seat that it names, less what it takes off, and with its own dish and changes. Any other gets just what's on its line. The marks, the next size and the record are as if you had spelled every seat out.
 - A ticket with a slip isn't marked, keeps its lines and costs nothing.
 - Marking finds every wrong dish, missed change and unwanted change, and nothing else. Dishes and changes are scored separately, and the next table is sized by the rule above.
 - A missed dietary request is listed first, and decides the headline. The review opens on the first mistake.
-- Every mistake's replay is the remark that states the right answer, and then each copy that carried it to the seat. The warning "This changed X's order, and not Y's" is given just when rule 8 in NOTES.md says.
+- Every mistake's replay is the remark that states the right answer, and then each copy that carried it to the seat. The warning "This changed X's order, and not Y's" is given in every case that rule 8 in NOTES.md lists. It's given only if one had copied the other, and X then asked for what you typed for Y, which Y never had after first speaking.
 - Each marked ticket is counted once in this run's totals, and once in the record that's held in memory. A remark counts as lost just when it's the last in some mistake's replay.
 - The first table has the size that you asked for, or else the one that the record's last review announced, or else three.
 - Progress counts the remarks heard and lost in the last 20 tickets. The weak spot has the highest share lost, among the kinds with at least three heard and one lost. A tie goes to the kind that's listed first.
